@@ -10,7 +10,7 @@ pub table Piece | value: Size | is_coin: Bool {
   fifty         | 50          | false
 }
 
-const kinds = 6
+pub const kinds = 6
 
 // A handful of money: how many there are of each piece, in the order of `Piece.all`.
 pub data Cash { counts: [Size; kinds] = [0; kinds] }
@@ -26,6 +26,19 @@ pub fn Cash.count(self, piece: Piece) -> Size { @counts[Int(piece)] }
 pub fn Cash.value(self) -> Int {
   [ones, twos, fives, tens, twenties, fifties] = @counts
   ones + 2 * twos + 5 * fives + 10 * tens + 20 * twenties + 50 * fifties
+}
+
+// The number of pieces.
+pub fn Cash.size(self) -> Int {
+  [ones, twos, fives, tens, twenties, fifties] = @counts
+  ones + twos + fives + tens + twenties + fifties
+}
+
+// Whether every piece of `part` is here.
+pub fn Cash.holds(self, part: Cash) -> Bool {
+  claim result == every kind in 0..kinds { part.counts[kind] <= @counts[kind] }
+
+  Piece.all.all(piece => part.count(piece) <= @count(piece))
 }
 
 // Lists the pieces as they're counted out, with the largest first.
