@@ -41,6 +41,23 @@ pub fn Cash.holds(self, part: Cash) -> Bool {
   Piece.all.all(piece => part.count(piece) <= @count(piece))
 }
 
+pub fn Cash.plus(self, more: Cash) -> Cash {
+  claim every kind in 0..kinds { result.counts[kind] == @counts[kind] + more.counts[kind] }
+
+  var total = Cash {}
+  for kind in 0..kinds { total.counts[kind] = @counts[kind] + more.counts[kind] }
+  total
+}
+
+pub fn Cash.minus(self, part: Cash) -> Cash {
+  proved require @holds(part)
+  claim every kind in 0..kinds { result.counts[kind] == @counts[kind] - part.counts[kind] }
+
+  var rest = Cash {}
+  for kind in 0..kinds { rest.counts[kind] = @counts[kind] - part.counts[kind] }
+  rest
+}
+
 // Lists the pieces as they're counted out, with the largest first.
 pub fn Cash.pieces(self) -> List<Piece> {
   Piece.all.reversed().flat_map(piece => List.filled(@count(piece), piece))
