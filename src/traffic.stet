@@ -1,0 +1,114 @@
+// The light, and the queue of buses in front of it. They drive toward larger positions.
+import random { Rng }
+import ./routes { Route, Seat }
+import ./units { cell, second }
+
+pub const lights_in_a_day = 6
+pub const red_ticks = 40 * second
+
+pub const stop_line = 200 * cell
+pub const road_end = stop_line + 14 * cell
+
+const bumper_gap = 2 * cell
+const slowest_arrival = 20
+const fastest_arrival = 350
+
+// A green lasts until the road is clear, and dusk follows the last one.
+pub type Light = red(ticks_left: Int) | green | dusk
+
+pub type Motion =
+  | arriving(halt: Int)
+  | resting(ticks: Int)
+  | creeping(ticks: Int)
+  | revving(ticks: Int)
+  | pulling_away
+
+pub data Bus { route: Route, front: Int, motion: Motion, speed: Int = 0 }
+
+pub fn Bus.tail(self) -> Int { @front - @route.length() }
+
+pub type Traffic {
+  pub readonly light_number: Int,
+  pub readonly light: Light,
+  pub readonly buses: List<Bus>,  // The first is the nearest to the light.
+}
+
+pub fn Traffic.new(edit rng: Rng) -> Traffic { red_light(1, edit rng) }
+
+// The buses roll in from off the road, in a new order, and halt with room to creep into.
+fn red_light(light_number: Int, edit rng: Rng) -> Traffic {
+  var routes = Route.all.filter(route => route.stops_at(light_number))
+  rng.shuffle(edit routes)
+
+  var buses = List<Bus>(), halt = stop_line - rng.between(22, 28) * cell
+  for route in routes {
+    buses.push(Bus { route, front: halt - stop_line, motion: :arriving(halt) })
+    halt -= route.length() + rng.between(7, 12) * cell
+  }
+
+  Traffic { light_number, light: :red(red_ticks), buses }
+}
+
+pub fn Traffic.bus(self, route: Route) -> Bus? { @buses.first_where(bus => bus.route == route) }
+
+// This is none while the seat's bus is away.
+pub fn Traffic.position(self, seat: Seat) -> Int? {
+  @bus(seat.route).map(bus => bus.front - seat.setback())
+}
+
+// The number of the next light that this bus will stop at, if there's one today.
+pub fn Traffic.next_visit(self, route: Route) -> Int? {
+  next = @light_number + (if route.stops_at(@light_number) { 2 } else { 1 })
+  if next <= lights_in_a_day { next } else { none }
+}
+
+pub fn Traffic.tick(edit self, edit rng: Rng) {
+  @move_buses(edit rng)
+  match @light {
+    :red(ticks_left) if ticks_left > 1 => @light = :red(ticks_left - 1)
+    :red(_) => @turn_green()
+    :green if not @buses.is_empty() => {}
+    :green if @light_number < lights_in_a_day => self = red_light(@light_number + 1, edit rng)
+    :green | :dusk => @light = :dusk
+  }
+}
+
+// Each driver moves off a little after the one in front.
+fn Traffic.turn_green(edit self) {
+  @light = :green
+  for place, edit bus in @buses { bus.motion = :revving((place + 1) * second / 2) }
+}
+
+fn Traffic.move_buses(edit self, edit rng: Rng) {
+  var limit: Int? = if @light is :red(_) { stop_line } else { none }
+  for edit bus in @buses {
+    wanted = bus.wanted_speed()
+    bus.speed = if limit is some(furthest) { min(wanted, furthest - bus.front) } else { wanted }
+    bus.front += bus.speed
+    bus.motion = bus.next_motion(edit rng)
+    limit = bus.tail() - bumper_gap
+  }
+
+  @buses.retain(bus => bus.tail() < road_end)
+}
+
+fn Bus.wanted_speed(self) -> Int {
+  match @motion {
+    :arriving(halt) => ((halt - @front) / 8).clamp(slowest_arrival, fastest_arrival)
+    :resting(_) | :revving(_) => 0
+    :creeping(_) => @route.creep
+    :pulling_away => @speed + 1 + @speed / 25
+  }
+}
+
+fn Bus.next_motion(self, edit rng: Rng) -> Motion {
+  match @motion {
+    :arriving(halt) if @front < halt => @motion
+    :resting(ticks) if ticks > 1 => :resting(ticks - 1)
+    :creeping(ticks) if ticks > 1 => :creeping(ticks - 1)
+    :revving(ticks) if ticks > 1 => :revving(ticks - 1)
+    :arriving(_) | :creeping(_) => :resting(rng.between(2 * second, 6 * second))
+    :resting(_) => :creeping(rng.between(2 * second, 4 * second))
+    :revving(_) | :pulling_away => :pulling_away
+  }
+}
