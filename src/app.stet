@@ -1,6 +1,6 @@
-// The state of the game. This module knows nothing about the screen.
-import ./cash { Cash }
+// The state of the game. This module knows nothing about the terminal.
+import ./day { Day }
 
-pub data App { pouch: Cash }
+pub data App { day: Day }
 
-pub fn App.new() -> App { App { pouch: Cash { counts: [4, 5, 2, 1, 0, 0] } } }
+pub fn App.new(seed: Int) -> App { App { day: Day.new(seed) } }

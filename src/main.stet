@@ -10,7 +10,14 @@ import ./app { App }
 import ./view
 
 // Sell plantain chips through bus windows before the light turns green.
-data Options is cli.Cli {}
+data Options {
+  seed: Int?,  // play the day that has this number, and not a random one
+}
+
+Options is cli.Cli { seed as "--seed N" }
+
+// Random days have short numbers, so that they're easy to type again.
+const random_days = 100_000
 
 // How long the program has to finish after a signal such as SIGTERM.
 const time_to_stop = 5s
@@ -18,7 +25,8 @@ const time_to_stop = 5s
 // Takes over the terminal, runs the view until it ends, and then puts the terminal back.
 fn run_on_screen(edit app: App) -> ui.Ending {
   (ending, received) = terminal.full_screen(time_to_stop, screen => with ScreenIo = screen.io() {
-    ui.run(edit app, (edit draft, edit provider) => with ui.View = edit provider {
+    options = ui.Options { uses_mouse: false }
+    ui.run(edit app, options, (edit draft, edit provider) => with ui.View = edit provider {
       view.show(edit draft)
     })
   })
@@ -29,8 +37,8 @@ fn run_on_screen(edit app: App) -> ui.Ending {
 }
 
 fn main() -> u8 {
-  _ = cli.read<Options>("chips") catch e { return cli.report(e) }
-  var app = App.new()
+  options = cli.read<Options>("chips") catch e { return cli.report(e) }
+  var app = App.new(options.seed else Random.below(random_days))
   ending = run_on_screen(edit app) catch e {
     return io.report(1, "chips: can't use the terminal: {e}")
   }

@@ -1,10 +1,20 @@
 // What the screen shows, and what each key does.
 import extra/term_ui as ui
 import ./app { App }
+import ./panels
+import ./street
+import ./units { second }
+
+const tick_time = 1s / second
 
 // This runs again after every key or timer, so the state changes only inside a handler.
 pub fn show(edit app: App) {
-  ui.label("Pouch {app.pouch.text()}")
+  if ui.every("tick", tick_time) { app.day.tick() }
   if ui.is_pressed(:char('q'), help: "quit") { ui.quit() }
+
+  panels.header(app.day)
+  ui.canvas(height: :fixed(street.rows), (edit frame) => street.draw(edit frame, app.day))
+  panels.pouch(app.day.till.pouch)
+  ui.spacer()
   ui.key_help()
 }

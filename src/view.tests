@@ -1,11 +1,33 @@
-// A Session runs the view with no terminal.
+// The game on a terminal that isn't there.
+type Game { app: App, session: ui.Session }
 
-// Returns the text on the screen after these keys are typed.
-fn screen_after(keys: Str) -> Text {
-  var app = App.new(), session = ui.Session.new((80, 24))
-  session.send_keys(keys)
-  frame = session.render((edit provider) => with ui.View = edit provider { show(edit app) })
-  frame.text()
+fn Game.new() -> Game {
+  var game = Game { app: App.new(1), session: ui.Session.new((80, 24)) }
+  _ = game.screen()
+  game
 }
 
-test "the screen shows the pouch" { expect screen_after("").contains("Pouch [10][5][5](2)") }
+fn Game.screen(edit self) -> Text {
+  @session.render((edit provider) => with ui.View = edit provider { show(edit @app) }).text()
+}
+
+fn Game.wait(edit self, ticks: Int) {
+  for _ in 0..ticks {
+    @session.advance(tick_time)
+    _ = @screen()
+  }
+}
+
+test "the screen shows the light and the pouch" {
+  var game = Game.new()
+  expect game.screen().contains("Light 1 of 6   RED 40s")
+  expect game.screen().contains("Pouch  (1)×4    (2)×5    [5]×2    [10]×1   [20]×0   [50]×0")
+}
+
+test "buses roll in as the light counts down" {
+  var game = Game.new()
+  sign = game.app.day.traffic.buses[0].route.sign.upper_ascii()
+  expect not game.screen().contains(sign)
+  game.wait(5 * second)
+  expect game.screen().contains(sign) and game.screen().contains("RED 35s")
+}

@@ -1,0 +1,35 @@
+// Colors and wording that every part of the screen shares. Nothing is told by its color alone.
+import extra/tui { Color, Frame, Style }
+import ./routes { Route }
+
+pub const plain = Style {}
+pub const faint = Style { dim: true }
+pub const strong = Style { bold: true }
+pub const good = Style { color: :green, bold: true }
+pub const urgent = Style { color: :yellow, bold: true }
+pub const bad = Style { color: :red, bold: true }
+
+pub table paint(route: Route) -> Color {
+  :madina   => :numbered(214)
+  :kaneshie => :numbered(74)
+  :circle   => :numbered(168)
+  :tema     => :numbered(72)
+  :lapaz    => :numbered(140)
+  :osu      => :numbered(173)
+  :achimota => :numbered(37)
+  :dansoman => :numbered(143)
+}
+
+pub fn cedis(amount: Int) -> Text { "₵{amount}" }
+
+// A bar of this many cells, filled in proportion. It's empty only when `part` is 0.
+pub fn bar(part: Int, whole: Int, cells: Int) -> Text {
+  filled = (part * cells).ceil_div(whole)
+  "━".repeat(filled) + "·".repeat(cells - filled)
+}
+
+pub fn put_centered(edit frame: Frame, middle: Int, row: Int, text: Str, style: Style) {
+  frame.put(middle - text.char_count() / 2, row, text, style)
+}
+
+expect [bar(0, 40, 4), bar(1, 40, 4), bar(40, 40, 4)] == ["····", "━···", "━━━━"]

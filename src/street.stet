@@ -1,0 +1,105 @@
+// Draws the stretch of road that fits on the screen, below a map of all of it.
+import extra/tui { Frame, Style }
+import ./day { Day }
+import ./look { bad, faint, good, paint, plain, put_centered }
+import ./routes { Route }
+import ./traffic { Bus, Light, road_end, stop_line }
+import ./units { cell }
+
+const map_row = 0
+const roof_row = 6
+const window_row = 7
+const wheel_row = 10
+const curb_row = 14
+pub const rows = 15
+
+// The part of the road that's on the screen. `left` is the road's cell in the first column.
+type Camera { left: Int }
+
+fn Camera.on(position: Int, columns: Int) -> Camera {
+  hidden = road_end / cell - columns
+  Camera { left: if hidden > 0 { (position / cell - columns / 2).clamp(0, hidden) } else { 0 } }
+}
+
+fn Camera.column(self, position: Int) -> Int { position.floor_div(cell) - @left }
+
+pub fn draw(edit frame: Frame, day: Day) {
+  camera = Camera.on(stop_line, frame.columns)
+  draw_map(edit frame, day)
+  draw_roadside(edit frame, camera, day.traffic.light)
+  for bus in day.traffic.buses { draw_bus(edit frame, camera, bus) }
+}
+
+fn map_column(frame: Frame, position: Int) -> Int { (position * frame.columns).floor_div(road_end) }
+
+fn draw_map(edit frame: Frame, day: Day) {
+  frame.put(0, map_row, "·".repeat(frame.columns), faint)
+  light = if day.traffic.light is :red(_) { bad } else { good }
+  frame.put(map_column(frame, stop_line) + 1, map_row, "●", light)
+  for bus in day.traffic.buses {
+    (tail, front) = (map_column(frame, bus.tail()), map_column(frame, bus.front))
+    frame.put(tail, map_row, "▬".repeat(front - tail), Style { color: paint(bus.route) })
+  }
+}
+
+fn draw_roadside(edit frame: Frame, camera: Camera, light: Light) {
+  // The curb is painted in stripes, which show when the camera moves.
+  for column in 0..frame.columns {
+    frame.put(column, curb_row, "▀", if (column + camera.left) % 8 < 4 { plain } else { faint })
+  }
+
+  line = camera.column(stop_line)
+  for row in wheel_row..curb_row { frame.put(line, row, "┃", plain) }
+
+  for row, part in ["╭───╮", "│ ○ │", "│ ○ │", "╰─┬─╯"] {
+    frame.put(line + 2, 1 + row, part, plain)
+  }
+
+  for row in 5..curb_row { frame.put(line + 4, row, "│", faint) }
+  if light is :red(_) {
+    frame.put(line + 4, 2, "●", bad)
+  } else {
+    frame.put(line + 4, 3, "●", good)
+  }
+}
+
+table motto(route: Route) -> Str {
+  :madina   => "no hurry in life"
+  :kaneshie => "slow but sure"
+  :circle   => "fear not"
+  :tema     => "sea never dry"
+  :lapaz    => "who knows tomorrow"
+  :osu      => "still time"
+  :achimota => "travel and see"
+  :dansoman => "observers are worried"
+}
+
+fn draw_bus(edit frame: Frame, camera: Camera, bus: Bus) {
+  (tail, front) = (camera.column(bus.tail()), camera.column(bus.front))
+  length = front - tail
+  edge = Style { color: paint(bus.route) }
+  side = Style { ..edge, reverse: true }
+
+  frame.put(tail, roof_row, "▄".repeat(length - 3), edge)
+  frame.put(tail, window_row, " ".repeat(length - 6), side)
+  frame.put(front - 6, window_row, "  o █▙", edge)
+  for seat in bus.route.seats() {
+    put_centered(edit frame, camera.column(bus.front - seat.setback()), window_row, "  o  ", faint)
+  }
+
+  for row in window_row + 1..wheel_row { frame.put(tail, row, " ".repeat(length), side) }
+  middle = tail + length / 2
+  put_centered(edit frame, middle, window_row + 1, bus.route.sign.upper_ascii(), side)
+  put_centered(edit frame, middle, window_row + 2, motto(bus.route), Style { ..side, italic: true })
+
+  frame.put(tail, wheel_row, "▀".repeat(length), edge)
+  wheel = if front % 2 == 0 { "(+)" } else { "(×)" }
+  for column in [tail + 3, front - 7] { frame.put(column, wheel_row, wheel, plain) }
+
+  // A bus that's standing shows its brake light, and one that's rolling leaves fumes.
+  if bus.speed == 0 {
+    frame.put(tail - 1, wheel_row - 1, "▐", bad)
+  } else {
+    frame.put(tail - 2, wheel_row, if front % 2 == 0 { "°∘" } else { "∘°" }, faint)
+  }
+}
