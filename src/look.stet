@@ -1,5 +1,6 @@
 // Colors and wording that every part of the screen shares. Nothing is told by its color alone.
 import extra/tui { Color, Frame, Style }
+import ./day { Call, Day }
 import ./routes { Route }
 
 pub const plain = Style {}
@@ -21,6 +22,12 @@ pub table paint(route: Route) -> Color {
 }
 
 pub fn cedis(amount: Int) -> Text { "₵{amount}" }
+
+// The sign and the color that say at a glance what a call would mean for her pouch.
+pub fn badge(day: Day, call: Call) -> (Str, Style) {
+  if day.is_marked(call) { return ("✗", bad) }
+  if call.order.change_due() == 0 { ("+", good) } else { ("○", strong) }
+}
 
 // A bar of this many cells, filled in proportion. It's empty only when `part` is 0.
 pub fn bar(part: Int, whole: Int, cells: Int) -> Text {

@@ -1,12 +1,14 @@
 // Draws the stretch of road that fits on the screen, below a map of all of it.
 import extra/tui { Frame, Style }
-import ./day { Day }
-import ./look { bad, faint, good, paint, plain, put_centered }
+import ./day { Call, Day }
+import ./look { bad, badge, bar, cedis, faint, good, paint, plain, put_centered }
+import ./passengers { patience }
 import ./routes { Route }
 import ./traffic { Bus, Light, road_end, stop_line }
 import ./units { cell }
 
 const map_row = 0
+const bubble_row = 1
 const roof_row = 6
 const window_row = 7
 const wheel_row = 10
@@ -28,6 +30,7 @@ pub fn draw(edit frame: Frame, day: Day) {
   draw_map(edit frame, day)
   draw_roadside(edit frame, camera, day.traffic.light)
   for bus in day.traffic.buses { draw_bus(edit frame, camera, bus) }
+  for call in day.calls() { draw_call(edit frame, camera, day, call) }
 }
 
 fn map_column(frame: Frame, position: Int) -> Int { (position * frame.columns).floor_div(road_end) }
@@ -39,6 +42,11 @@ fn draw_map(edit frame: Frame, day: Day) {
   for bus in day.traffic.buses {
     (tail, front) = (map_column(frame, bus.tail()), map_column(frame, bus.front))
     frame.put(tail, map_row, "▬".repeat(front - tail), Style { color: paint(bus.route) })
+  }
+
+  for call in day.calls() {
+    (sign, style) = badge(day, call)
+    frame.put(map_column(frame, call.position), map_row, sign, style)
   }
 }
 
@@ -102,4 +110,45 @@ fn draw_bus(edit frame: Frame, camera: Camera, bus: Bus) {
   } else {
     frame.put(tail - 2, wheel_row, if front % 2 == 0 { "°∘" } else { "∘°" }, faint)
   }
+}
+
+const bubble_width = 7
+
+// Draws a waving passenger, and above them what they want and how long they'll wait.
+fn draw_call(edit frame: Frame, camera: Camera, day: Day, call: Call) {
+  middle = camera.column(call.position)
+  (_, style) = badge(day, call)
+  for row, line in bubble_lines(day, call) {
+    put_centered(edit frame, middle, bubble_row + row, " ".repeat(bubble_width), Style {
+      ..style,
+      reverse: true,
+    })
+
+    put_centered(edit frame, middle, bubble_row + row, line, Style { ..style, reverse: true })
+  }
+
+  if day.passengers.at(call.seat) is some(:calling(_, waited)) {
+    put_centered(
+      edit frame,
+      middle,
+      roof_row - 1,
+      bar(patience - waited, patience, bubble_width),
+      plain,
+    )
+    put_centered(edit frame, middle, window_row, if waited % 16 < 8 { `\o/` } else { "_o/" }, style)
+  }
+}
+
+fn bubble_lines(day: Day, call: Call) -> List<Text> {
+  order = call.order
+  change = cedis(order.change_due())
+  outcome = if day.is_marked(call) {
+    "✗ {change}"
+  } else if order.change_due() == 0 {
+    "+ coins"
+  } else {
+    "chg {change}"
+  }
+
+  [order.name, order.bags.with_noun("bag", "bags"), "has {cedis(order.payment.value())}", outcome]
 }

@@ -56,6 +56,11 @@ pub fn Traffic.position(self, seat: Seat) -> Int? {
   @bus(seat.route).map(bus => bus.front - seat.setback())
 }
 
+// The windows of the buses that have finished rolling in, from the front of the queue to the back.
+pub fn Traffic.seats_at_curb(self) -> List<Seat> {
+  @buses.filter(bus => bus.motion is not :arriving(_)).flat_map(bus => bus.route.seats())
+}
+
 // The number of the next light that this bus will stop at, if there's one today.
 pub fn Traffic.next_visit(self, route: Route) -> Int? {
   next = @light_number + (if route.stops_at(@light_number) { 2 } else { 1 })

@@ -1,3 +1,5 @@
+import ./units { cell }
+
 // The game on a terminal that isn't there.
 type Game { app: App, session: ui.Session }
 
@@ -30,4 +32,12 @@ test "buses roll in as the light counts down" {
   expect not game.screen().contains(sign)
   game.wait(5 * second)
   expect game.screen().contains(sign) and game.screen().contains("RED 35s")
+}
+
+test "passengers call from their windows" {
+  var game = Game.new()
+  while not game.app.day.calls().any(call => call.position > 140 * cell) { game.wait(1) }
+  order = game.app.day.calls()[0].order
+  expect game.screen().contains(order.name)
+  expect game.screen().contains("has ₵{order.payment.value()}") and game.screen().contains(`\o/`)
 }

@@ -1,0 +1,73 @@
+// Who is at each window, and what they want. Each window calls at most once at each light.
+import random { Rng }
+import ./cash { Cash, Piece }
+import ./routes { Seat }
+import ./till { Bags, Order }
+import ./traffic { Traffic }
+import ./units { second }
+
+pub const patience = 16 * second
+
+// How long a quiet window takes to call, on average.
+const quiet_ticks = 14 * second
+
+// The bags that are wanted, the money that's held up, and how common that is. Only the first five
+// bring in coins, and the rest take more out.
+const offers: List<(Bags, List<Piece>, F64)> = [
+  (1, [:two, :one], 13.0),
+  (1, [:one, :one, :one], 3.0),
+  (2, [:two, :two, :two], 5.0),
+  (2, [:five, :one], 3.0),
+  (3, [:five, :two, :two], 3.0),
+  (1, [:five], 19.0),
+  (1, [:ten], 10.0),
+  (1, [:twenty], 7.0),
+  (1, [:fifty], 2.0),
+  (2, [:five, :two], 4.0),
+  (2, [:ten], 11.0),
+  (2, [:twenty], 6.0),
+  (3, [:ten], 7.0),
+  (3, [:twenty], 4.0),
+  (3, [:fifty], 3.0),
+]
+
+const names = (
+  "Ama Kofi Esi Yaw Abena Kwame Efua Kojo Akosua Kwesi Adwoa Kwaku Yaa Fiifi Afia Ekow "
+    + "Naa Nii Dede Tetteh Korkor Lamptey Sena Selorm Dzifa Edem Mawusi Elikem Amina Musah Zenab Issah "
+    + "Araba Ebo Serwaa Osei Gifty Prosper Mercy Samuel Comfort Bright Vida Isaac Mansa Ato Hawa Fuseini"
+).words().map(name => Text(name))
+
+pub type Passenger = calling(order: Order, waited: Int) | given_up
+
+pub type Passengers { by_seat: Map<Seat, Passenger> = Map(), next_name: Size }
+
+pub fn Passengers.new(edit rng: Rng) -> Passengers {
+  Passengers { next_name: rng.below(names.size) }
+}
+
+// This is none for a passenger who hasn't called.
+pub fn Passengers.at(self, seat: Seat) -> Passenger? { @by_seat.get(seat) }
+
+pub fn Passengers.tick(edit self, traffic: Traffic, edit rng: Rng) {
+  @by_seat.retain((seat, _) => traffic.bus(seat.route) is not none)
+  for _, edit passenger in @by_seat {
+    if passenger is :calling(order, waited) {
+      passenger = if waited + 1 < patience { :calling(order, waited + 1) } else { :given_up }
+    }
+  }
+
+  if traffic.light is not :red(_) { return }
+  for seat in traffic.seats_at_curb() {
+    if not @by_seat.has(seat) and rng.below(quiet_ticks) == 0 {
+      @by_seat[seat] = :calling(@new_order(edit rng), 0)
+    }
+  }
+}
+
+fn Passengers.new_order(edit self, edit rng: Rng) -> Order {
+  pick = rng.weighted(offers.map(offer => offer.2)) else panic("the offers have weights")
+  (bags, payment, _) = offers[pick]
+  name = names[@next_name]
+  @next_name = (@next_name + 1) % names.size
+  Order { name, bags, payment: Cash.of(payment) }
+}
