@@ -1,7 +1,7 @@
 // Draws the stretch of road that fits on the screen, below a map of all of it.
 import extra/tui { Frame, Style }
 import ./day { Call, Day }
-import ./look { bad, badge, bar, cedis, faint, good, paint, plain, put_centered }
+import ./look { bad, badge, bar, cedis, faint, good, paint, plain, put_centered, strong, urgent }
 import ./passengers { patience }
 import ./routes { Route }
 import ./traffic { Bus, Light, road_end, stop_line }
@@ -26,11 +26,13 @@ fn Camera.on(position: Int, columns: Int) -> Camera {
 fn Camera.column(self, position: Int) -> Int { position.floor_div(cell) - @left }
 
 pub fn draw(edit frame: Frame, day: Day) {
-  camera = Camera.on(stop_line, frame.columns)
+  camera = Camera.on(day.seller.position, frame.columns)
   draw_map(edit frame, day)
   draw_roadside(edit frame, camera, day.traffic.light)
   for bus in day.traffic.buses { draw_bus(edit frame, camera, bus) }
   for call in day.calls() { draw_call(edit frame, camera, day, call) }
+  draw_distant_calls(edit frame, camera, day)
+  draw_seller(edit frame, camera, day)
 }
 
 fn map_column(frame: Frame, position: Int) -> Int { (position * frame.columns).floor_div(road_end) }
@@ -48,6 +50,8 @@ fn draw_map(edit frame: Frame, day: Day) {
     (sign, style) = badge(day, call)
     frame.put(map_column(frame, call.position), map_row, sign, style)
   }
+
+  frame.put(map_column(frame, day.seller.position), map_row, "@", Style { ..urgent, reverse: true })
 }
 
 fn draw_roadside(edit frame: Frame, camera: Camera, light: Light) {
@@ -151,4 +155,29 @@ fn bubble_lines(day: Day, call: Call) -> List<Text> {
   }
 
   [order.name, order.bags.with_noun("bag", "bags"), "has {cedis(order.payment.value())}", outcome]
+}
+
+// Points to the callers who are off each side of the screen.
+fn draw_distant_calls(edit frame: Frame, camera: Camera, day: Day) {
+  columns = day.calls().map(call => camera.column(call.position))
+  behind = columns.count(column => column < 0)
+  ahead = columns.count(column => column >= frame.columns)
+  if behind > 0 { frame.put(1, curb_row - 2, "← {behind} calling", strong) }
+  if ahead > 0 {
+    text = "{ahead} calling →"
+    frame.put(frame.columns - 1 - text.char_count(), curb_row - 2, text, strong)
+  }
+}
+
+fn draw_seller(edit frame: Frame, camera: Camera, day: Day) {
+  if day.chosen_call() is some(call) {
+    frame.put(camera.column(call.position), curb_row, "▲", urgent)
+  }
+
+  middle = camera.column(day.seller.position)
+  is_mid_stride = day.seller.is_moving and day.seller.position / (2 * cell) % 2 == 0
+  put_centered(edit frame, middle, wheel_row, ` \▒▒▒/ `, urgent)
+  put_centered(edit frame, middle, wheel_row + 1, "(o", strong)
+  put_centered(edit frame, middle, wheel_row + 2, `▟█▙`, Style { color: :magenta })
+  put_centered(edit frame, middle, wheel_row + 3, if is_mid_stride { " |>" } else { `/ \` }, strong)
 }

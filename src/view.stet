@@ -10,6 +10,8 @@ const tick_time = 1s / second
 // This runs again after every key or timer, so the state changes only inside a handler.
 pub fn show(edit app: App) {
   if ui.every("tick", tick_time) { app.day.tick() }
+  if ui.is_pressed(:left, help: "back") { app.day.head(:back) }
+  if ui.is_pressed(:right, help: "forward") { app.day.head(:forward) }
   if ui.is_pressed(:char('q'), help: "quit") { ui.quit() }
 
   panels.header(app.day)

@@ -1,4 +1,4 @@
-import ./units { cell }
+import ./day
 
 // The game on a terminal that isn't there.
 type Game { app: App, session: ui.Session }
@@ -11,6 +11,11 @@ fn Game.new() -> Game {
 
 fn Game.screen(edit self) -> Text {
   @session.render((edit provider) => with ui.View = edit provider { show(edit @app) }).text()
+}
+
+fn Game.press(edit self, keys: Str) {
+  @session.send_keys(keys)
+  _ = @screen()
 }
 
 fn Game.wait(edit self, ticks: Int) {
@@ -28,16 +33,24 @@ test "the screen shows the light and the pouch" {
 
 test "buses roll in as the light counts down" {
   var game = Game.new()
-  sign = game.app.day.traffic.buses[0].route.sign.upper_ascii()
+  sign = game.app.day.traffic.buses[1].route.sign.upper_ascii()
   expect not game.screen().contains(sign)
   game.wait(5 * second)
   expect game.screen().contains(sign) and game.screen().contains("RED 35s")
 }
 
-test "passengers call from their windows" {
+// Waits for a call, and jogs to it.
+fn Game.go_to_first_caller(edit self) -> day.Call {
+  while @app.day.calls().is_empty() { @wait(1) }
+  call = @app.day.calls()[0]
+  @press(if call.position > @app.day.seller.position { "\x1b[C" } else { "\x1b[D" })
+  @wait(8 * second)
+  call
+}
+
+test "an arrow takes her to a caller, whose order is over their window" {
   var game = Game.new()
-  while not game.app.day.calls().any(call => call.position > 140 * cell) { game.wait(1) }
-  order = game.app.day.calls()[0].order
+  order = game.go_to_first_caller().order
   expect game.screen().contains(order.name)
-  expect game.screen().contains("has ₵{order.payment.value()}") and game.screen().contains(`\o/`)
+  expect game.screen().contains("has ₵{order.payment.value()}") and game.screen().contains("▲")
 }
