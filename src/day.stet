@@ -3,11 +3,14 @@ import random { Rng }
 import ./cash { Cash }
 import ./passengers { Passengers }
 import ./routes { Seat }
-import ./seller { Direction, Seller }
-import ./till { Order, Till }
+import ./seller { Direction, Handing, Seller }
+import ./till { Handoff, Order, Till }
 import ./traffic { Traffic }
 
 const morning_pouch = Cash { counts: [4, 5, 2, 1, 0, 0] }
+
+// The latest thing that the player should be told.
+pub type News = sold(order: Order, change: Cash) | no_change(Order) | outrun(Handoff)
 
 pub type Day {
   rng: Rng,
@@ -15,6 +18,7 @@ pub type Day {
   pub readonly passengers: Passengers,
   pub readonly seller: Seller = Seller.new(),
   pub readonly till: Till,
+  pub readonly news: News? = none,
 }
 
 pub fn Day.new(seed: Int) -> Day {
@@ -26,13 +30,19 @@ pub fn Day.new(seed: Int) -> Day {
 
 pub fn Day.is_over(self) -> Bool { @traffic.light is :dusk }
 
-// A passenger who wants her at their window.
-pub data Call { seat: Seat, position: Int, order: Order }
+// A passenger who wants her at their window, to begin an exchange or to finish one.
+pub data Call { seat: Seat, position: Int, speed: Int, order: Order, handoff: Handoff }
 
 pub fn Day.call_at(self, seat: Seat) -> Call? {
-  position = try @traffic.position(seat)
-  some(:calling(order, _)) = @passengers.at(seat) else return none
-  Call { seat, position, order }
+  bus = try @traffic.bus(seat.route)
+  order = try (@till.tabs.get(seat)?.order else @passengers.order_at(seat))
+  Call {
+    seat,
+    position: bus.position(seat),
+    speed: bus.speed,
+    order,
+    handoff: @till.next_handoff(seat),
+  }
 }
 
 // From the front of the queue to the back.
@@ -49,15 +59,66 @@ pub fn Day.head(edit self, direction: Direction) {
   from = @chosen_call()?.position else @seller.position
   beyond = @calls().filter(call => (call.position - from) * direction.sign > 0)
   if beyond.min_by(call => call.position * direction.sign) is some(next) {
-    @seller.goal = :window(next.seat)
+    @seller.choose(:window(next.seat))
   } else if @chosen_call() is none or @traffic.light is :green {
     @seller.take_stride(direction)
   }
 }
 
+// Asks for the next handoff with the caller that she has chosen, or else one who's within reach. If
+// she's still jogging or has her hands full, she begins it as soon as she can.
+pub fn Day.ask(edit self) {
+  nearby = @calls().first_where(call => @seller.can_reach(call.position))
+  call = (@chosen_call() else nearby) else return
+  @seller.goal = :window(call.seat)
+  @seller.is_asked = true
+}
+
 pub fn Day.tick(edit self) {
   @traffic.tick(edit @rng)
-  @passengers.tick(@traffic, edit @rng)
-  if @seller.chosen_seat() is some(seat) and @call_at(seat) is none { @seller.goal = none }
-  @seller.jog_toward(@seller.destination(@traffic))
+  @passengers.tick(@traffic, @till, @seller.handing?.seat, edit @rng)
+  @seller.jog(@traffic)
+  @continue_handoff()
+  if @seller.chosen_seat() is not none and @chosen_call() is none { @seller.choose(none) }
+  @begin_handoff()
+}
+
+fn Day.begin_handoff(edit self) {
+  if not @seller.is_asked or @seller.handing is not none { return }
+  call = @chosen_call() else return
+  if not @seller.can_reach(call.position) { return }
+
+  @seller.is_asked = false
+  if @till.change_for(call.seat, call.order) is some(change) {
+    @seller.handing = Handing.new(call.seat, call.handoff, change.size())
+  } else {
+    @news = :no_change(call.order)
+  }
+}
+
+fn Day.continue_handoff(edit self) {
+  var handing = @seller.handing.take() else return
+  if @call_at(handing.seat) is some(call) and @seller.can_reach(call.position) {
+    handing.work_beside(call.speed)
+    if handing.done < handing.work { @seller.handing = handing } else { @finish_handoff(call) }
+  } else {
+    @news = :outrun(handing.handoff)
+  }
+}
+
+fn Day.finish_handoff(edit self, call: Call) {
+  match @till.next_handoff(call.seat) {
+    :bag => {
+      @till.pass_bag(call.seat, call.order)
+      @passengers.serve(call.seat)
+    }
+    :bill => {
+      @till.take_bill(call.seat)
+      if not @till.tabs.has(call.seat) { @news = :sold(call.order, Cash {}) }
+    }
+    :change => {
+      change = @till.give_change(call.seat) else panic("the pouch changed while she was counting")
+      @news = :sold(call.order, change)
+    }
+  }
 }

@@ -38,3 +38,83 @@ test "with nobody calling, she jogs a little way" {
   day.wait(second)
   expect day.seller.position == start - 8 * cell
 }
+
+// Waits for a caller of this kind, and goes to their window.
+fn Day.go_to(edit self, is_wanted: fn(Call) -> Bool) -> Call {
+  loop {
+    expect not @is_over()
+    if @calls().first_where(is_wanted) is some(call) {
+      @seller.choose(:window(call.seat))
+      if @seller.position == call.position { return call }
+    }
+
+    @tick()
+  }
+}
+
+// Does one handoff, and returns the ticks that it took.
+fn Day.hand_over(edit self) -> Int {
+  @ask()
+  @tick()
+  var ticks = 0
+  while @seller.handing is not none {
+    @tick()
+    ticks += 1
+  }
+
+  ticks
+}
+
+test "a sale takes three handoffs" {
+  var day = Day.new(1)
+  call = day.go_to(call => call.order.change_due() == 2)
+  for handoff in Handoff.all {
+    expect day.chosen_call()?.handoff == handoff
+    expect day.hand_over() > 0
+  }
+
+  expect day.call_at(call.seat) is none and day.till.takings == call.order.cost()
+  expect day.news == :sold(call.order, Cash.of([:two]))
+}
+
+test "a marked sale is refused" {
+  var day = Day { ..Day.new(1), till: Till.new(Cash.of([:fifty])) }
+  call = day.go_to(call => call.order.change_due() > 0)
+  expect day.is_marked(call)
+  expect day.hand_over() == 0 and day.till.tabs.is_empty() and day.news == :no_change(call.order)
+}
+
+test "she remembers one press, and finishes a handoff before she leaves" {
+  var day = Day.new(1)
+  call = day.go_to(call => call.order.change_due() == 2)
+  day.ask()
+  day.tick()
+  day.ask()
+  day.ask()
+  day.wait(5 * second)
+  expect day.till.next_handoff(call.seat) == :change
+
+  day.ask()
+  day.tick()
+  day.seller.take_stride(:back)
+  day.wait(2 * second)
+  expect day.till.tabs.is_empty() and day.seller.position < call.position
+}
+
+test "a handoff is slower beside a bus that's rolling" {
+  var standing = Handing.new(Seat { route: :osu, window: 0 }, :bag, 0)
+  var rolling = Handing.new(Seat { route: :osu, window: 0 }, :bag, 0)
+  standing.work_beside(0)
+  rolling.work_beside(20)
+  expect standing.done == 2 * rolling.done
+}
+
+test "a bus that outruns her leaves the exchange unfinished" {
+  var day = Day.new(1)
+  call = day.go_to(call => call.order.change_due() == 2)
+  _ = day.hand_over()
+  _ = day.hand_over()
+  while day.chosen_call() is some(chased) and chased.speed < seller.jog_speed { day.tick() }
+  _ = day.hand_over()
+  expect day.news == :outrun(:change) and day.till.tabs[call.seat].debt() == 2
+}

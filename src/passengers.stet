@@ -2,7 +2,7 @@
 import random { Rng }
 import ./cash { Cash, Piece }
 import ./routes { Seat }
-import ./till { Bags, Order }
+import ./till { Bags, Order, Till }
 import ./traffic { Traffic }
 import ./units { second }
 
@@ -37,7 +37,10 @@ const names = (
     + "Araba Ebo Serwaa Osei Gifty Prosper Mercy Samuel Comfort Bright Vida Isaac Mansa Ato Hawa Fuseini"
 ).words().map(name => Text(name))
 
-pub type Passenger = calling(order: Order, waited: Int) | given_up
+pub type Passenger =
+  | calling(order: Order, waited: Int)
+  | given_up
+  | served  // They have their chips, though the till may still have a tab for them.
 
 pub type Passengers { by_seat: Map<Seat, Passenger> = Map(), next_name: Size }
 
@@ -48,10 +51,17 @@ pub fn Passengers.new(edit rng: Rng) -> Passengers {
 // This is none for a passenger who hasn't called.
 pub fn Passengers.at(self, seat: Seat) -> Passenger? { @by_seat.get(seat) }
 
-pub fn Passengers.tick(edit self, traffic: Traffic, edit rng: Rng) {
-  @by_seat.retain((seat, _) => traffic.bus(seat.route) is not none)
-  for _, edit passenger in @by_seat {
-    if passenger is :calling(order, waited) {
+pub fn Passengers.order_at(self, seat: Seat) -> Order? {
+  if @at(seat) is some(:calling(order, _)) { order } else { none }
+}
+
+pub fn Passengers.serve(edit self, seat: Seat) { @by_seat[seat] = :served }
+
+// Nobody gives up while she's `attending` to them, and a passenger with a tab keeps their seat.
+pub fn Passengers.tick(edit self, traffic: Traffic, till: Till, attending: Seat?, edit rng: Rng) {
+  @by_seat.retain((seat, _) => traffic.bus(seat.route) is not none or till.tabs.has(seat))
+  for seat, edit passenger in @by_seat {
+    if passenger is :calling(order, waited) and attending != seat {
       passenger = if waited + 1 < patience { :calling(order, waited + 1) } else { :given_up }
     }
   }

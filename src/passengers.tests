@@ -13,7 +13,7 @@ test "a window calls once at a light, and gives up after sixteen seconds" {
   var ticks_called = Map<Seat, Int>()
   while traffic.light is :red(_) {
     traffic.tick(edit rng)
-    passengers.tick(traffic, edit rng)
+    passengers.tick(traffic, Till.new(Cash {}), none, edit rng)
     for seat, passenger in passengers.by_seat {
       if passenger is :calling(_, _) { ticks_called.increment(seat) }
     }
@@ -27,7 +27,7 @@ test "a window calls once at a light, and gives up after sixteen seconds" {
 
   while traffic.light is :green {
     traffic.tick(edit rng)
-    passengers.tick(traffic, edit rng)
+    passengers.tick(traffic, Till.new(Cash {}), none, edit rng)
   }
 
   expect passengers.by_seat.is_empty()

@@ -1,9 +1,11 @@
 // The seller herself: where she is on the curb, and where she's going.
 import ./routes { Seat }
+import ./till { Handoff }
 import ./traffic { Traffic, stop_line }
 import ./units { cell }
 
 pub const jog_speed = 90
+const reach = 3 * cell
 const stride = 8 * cell
 
 // She stays on this side of the junction.
@@ -18,10 +20,37 @@ pub table Direction | sign: Int {
   forward           | 1
 }
 
+// A handoff that's under way. Nothing has changed hands until all of its work is done.
+pub data Handing { seat: Seat, handoff: Handoff, work: Int, done: Int = 0 }
+
+// The work that she does in a tick beside a bus that's standing.
+const full_effort = 100
+
+// A handoff takes twice as long beside a bus that's rolling at this speed.
+const awkward_speed = 20
+
+// `pieces` is how many there are in the sale's change.
+pub fn Handing.new(seat: Seat, handoff: Handoff, pieces: Int) -> Handing {
+  ticks = match handoff {
+    :bag => 14
+    :bill => 12
+    :change => 6 + 7 * pieces
+  }
+
+  Handing { seat, handoff, work: ticks * full_effort }
+}
+
+pub fn Handing.work_beside(edit self, bus_speed: Int) {
+  @done += full_effort * awkward_speed / (awkward_speed + bus_speed)
+}
+
 pub type Seller {
   pub readonly position: Int = 130 * cell,
   pub readonly is_moving: Bool = false,
   pub goal: Goal? = none,
+  pub handing: Handing? = none,
+  // Whether the player has asked for a handoff at her goal that she has yet to begin.
+  pub is_asked: Bool = false,
 }
 
 pub fn Seller.new() -> Seller { Seller {} }
@@ -30,9 +59,17 @@ pub fn Seller.chosen_seat(self) -> Seat? {
   if @goal is some(:window(seat)) { seat } else { none }
 }
 
-// Where she's heading, which is where she stands if she has nowhere to go.
-pub fn Seller.destination(self, traffic: Traffic) -> Int {
-  match @goal {
+pub fn Seller.choose(edit self, goal: Goal?) {
+  @goal = goal
+  @is_asked = false
+}
+
+pub fn Seller.can_reach(self, position: Int) -> Bool { (position - @position).abs() <= reach }
+
+// She finishes a handoff before she leaves for her goal.
+fn Seller.destination(self, traffic: Traffic) -> Int {
+  goal = if @handing is some(handing) { some(Goal.window(handing.seat)) } else { @goal }
+  match goal {
     some(:window(seat)) => traffic.position(seat) else @position
     some(:spot(position)) => position
     none => @position
@@ -40,11 +77,12 @@ pub fn Seller.destination(self, traffic: Traffic) -> Int {
 }
 
 pub fn Seller.take_stride(edit self, direction: Direction) {
-  @goal = :spot(@position + direction.sign * stride)
+  @choose(:spot(@position + direction.sign * stride))
 }
 
-pub fn Seller.jog_toward(edit self, target: Int) {
-  step = (target.clamp(curb_start, curb_end) - @position).clamp(-jog_speed, jog_speed)
+pub fn Seller.jog(edit self, traffic: Traffic) {
+  target = @destination(traffic).clamp(curb_start, curb_end)
+  step = (target - @position).clamp(-jog_speed, jog_speed)
   @position += step
   @is_moving = step != 0
 }

@@ -96,7 +96,7 @@ fn draw_bus(edit frame: Frame, camera: Camera, bus: Bus) {
   frame.put(tail, window_row, " ".repeat(length - 6), side)
   frame.put(front - 6, window_row, "  o █▙", edge)
   for seat in bus.route.seats() {
-    put_centered(edit frame, camera.column(bus.front - seat.setback()), window_row, "  o  ", faint)
+    put_centered(edit frame, camera.column(bus.position(seat)), window_row, "  o  ", faint)
   }
 
   for row in window_row + 1..wheel_row { frame.put(tail, row, " ".repeat(length), side) }

@@ -24,6 +24,8 @@ pub fn Tab.debt(self) -> Size {
   if @is_paid { @order.change_due() } else { 0 }
 }
 
+pub type Handoff = bag | bill | change
+
 pub type Till {
   pub readonly float: Int,         // What she began the day with.
   pub readonly takings: Size = 0,  // The price of every bag that's been paid for.
@@ -40,6 +42,11 @@ pub type Till {
   }
 
 pub fn Till.new(pouch: Cash) -> Till { Till { float: pouch.value(), pouch } }
+
+pub fn Till.next_handoff(self, seat: Seat) -> Handoff {
+  tab = @tabs.get(seat) else return :bag
+  if tab.is_paid { :change } else { :bill }
+}
 
 // The money that this passenger's change can come from.
 pub fn Till.within_reach(self, seat: Seat) -> Cash {

@@ -27,6 +27,8 @@ pub data Bus { route: Route, front: Int, motion: Motion, speed: Int = 0 }
 
 pub fn Bus.tail(self) -> Int { @front - @route.length() }
 
+pub fn Bus.position(self, seat: Seat) -> Int { @front - seat.setback() }
+
 pub type Traffic {
   pub readonly light_number: Int,
   pub readonly light: Light,
@@ -53,7 +55,7 @@ pub fn Traffic.bus(self, route: Route) -> Bus? { @buses.first_where(bus => bus.r
 
 // This is none while the seat's bus is away.
 pub fn Traffic.position(self, seat: Seat) -> Int? {
-  @bus(seat.route).map(bus => bus.front - seat.setback())
+  @bus(seat.route).map(bus => bus.position(seat))
 }
 
 // The windows of the buses that have finished rolling in, from the front of the queue to the back.

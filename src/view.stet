@@ -12,6 +12,7 @@ pub fn show(edit app: App) {
   if ui.every("tick", tick_time) { app.day.tick() }
   if ui.is_pressed(:left, help: "back") { app.day.head(:back) }
   if ui.is_pressed(:right, help: "forward") { app.day.head(:forward) }
+  if ui.is_pressed(:char(' '), help: "hand over") { app.day.ask() }
   if ui.is_pressed(:char('q'), help: "quit") { ui.quit() }
 
   panels.header(app.day)
