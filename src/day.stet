@@ -53,6 +53,11 @@ pub fn Day.is_marked(self, call: Call) -> Bool { @till.change_for(call.seat, cal
 // The call that she's at, or on her way to.
 pub fn Day.chosen_call(self) -> Call? { @call_at(try @seller.chosen_seat()) }
 
+// The call that her hands are busy with, or else the one that she has chosen.
+pub fn Day.current_call(self) -> Call? {
+  if @seller.handing is some(handing) { @call_at(handing.seat) } else { @chosen_call() }
+}
+
 // Sends her to the next caller that way, beyond the one that she has chosen. If there's none, she
 // jogs a little way, but one key too many doesn't take her from a caller while the light is red.
 pub fn Day.head(edit self, direction: Direction) {

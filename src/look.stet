@@ -2,6 +2,7 @@
 import extra/tui { Color, Frame, Style }
 import ./day { Call, Day }
 import ./routes { Route }
+import ./till { Order }
 
 pub const plain = Style {}
 pub const faint = Style { dim: true }
@@ -23,9 +24,12 @@ pub table paint(route: Route) -> Color {
 
 pub fn cedis(amount: Int) -> Text { "₵{amount}" }
 
+pub fn bags(order: Order) -> Text { order.bags.with_noun("bag", "bags") }
+
 // The sign and the color that say at a glance what a call would mean for her pouch.
 pub fn badge(day: Day, call: Call) -> (Str, Style) {
   if day.is_marked(call) { return ("✗", bad) }
+  if call.handoff != :bag { return ("!", urgent) }
   if call.order.change_due() == 0 { ("+", good) } else { ("○", strong) }
 }
 

@@ -1,9 +1,10 @@
 // The lines of text above and below the street.
 import extra/term_ui as ui
-import extra/tui { Run, Style }
+import extra/tui { Style }
 import ./cash { Cash, Piece }
-import ./day { Day }
-import ./look { bad, bar, cedis, faint, good, plain, strong, urgent }
+import ./day { Call, Day, News }
+import ./look { bad, bags, bar, cedis, faint, good, plain, strong, urgent }
+import ./till { Handoff }
 import ./traffic { Light, lights_in_a_day, red_ticks }
 import ./units { second }
 
@@ -26,15 +27,85 @@ fn countdown(light: Light) {
   ui.label("RED {seconds}s {bar(ticks_left, red_ticks, 20)}", style: style)
 }
 
-fn heading(text: Str) -> Run { Run { text: " {text}".pad_end(8), style: faint } }
+// One row of the screen, with a heading at its left.
+fn line(heading: Str, content: fn()) {
+  ui.row(height: :fixed(1), () => {
+    ui.label(" {heading}".pad_end(8), style: faint)
+    content()
+  })
+}
+
+// Two rows about the exchange that she's making, or the one that she's heading for.
+pub fn exchange(day: Day) {
+  call = day.current_call() else {
+    line("Sale", () => ui.label("Use ← and → to jog to someone who's calling.", style: faint))
+    return line("", () => {})
+  }
+
+  line("Sale", () => ui.label(situation(call)))
+  line("", () => for handoff in Handoff.all { handoff_progress(day, call, handoff) })
+}
+
+fn situation(call: Call) -> Text {
+  order = call.order
+  (cost, payment) = (cedis(order.cost()), order.payment.text())
+  match call.handoff {
+    :bag => "{order.name} wants {bags(order)} for {cost}, and holds up {payment}."
+    :bill => "{order.name} has {bags(order)} for {cost}. Take the {payment}."
+    :change => "{order.name} has paid, and is waiting for {cedis(order.change_due())} in change."
+  }
+}
+
+const progress_cells = 5
+
+fn handoff_progress(day: Day, call: Call, handoff: Handoff) {
+  if handoff == :change and call.order.change_due() == 0 {
+    return ui.label("no change needed", style: good)
+  }
+
+  (done, work) = if Int(handoff) < Int(call.handoff) {
+    (1, 1)
+  } else if day.seller.handing is some(handing) and handing.handoff == handoff {
+    (handing.done, handing.work)
+  } else {
+    (0, 1)
+  }
+
+  style = if handoff == call.handoff { urgent } else if done == work { good } else { faint }
+  ui.label("{handoff.name} {bar(done, work, progress_cells)}  ", style: style)
+  if handoff != :change { return }
+
+  if day.till.change_for(call.seat, call.order) is some(change) {
+    ui.label(change.text())
+  } else {
+    ui.label("✗ can't make {cedis(call.order.change_due())}", style: bad)
+  }
+}
+
+pub fn news(latest: News?) {
+  line("", () => if latest is some(item) {
+    (text, style) = news_text(item)
+    ui.label(text, style: style)
+  })
+}
+
+fn news_text(item: News) -> (Text, Style) {
+  match item {
+    :sold(order, change) if change.size() == 0 => ("{order.name} paid exactly. Coins!", good)
+    :sold(order, change) => ("{order.name} is square, with {change.text()} in change.", good)
+    :no_change(order) => ("The pouch can't make {cedis(order.change_due())} for {order.name}.", bad)
+    :outrun(handoff) => ("Too late! The bus got away before the {handoff.name}.", bad)
+  }
+}
 
 pub fn pouch(money: Cash) {
-  counts = Piece.all.map(piece => {
-    count = money.count(piece)
-    Run { text: "{piece.text()}×{count}".pad_end(9), style: piece_style(piece, count) }
-  })
-
-  ui.styled_text([heading("Pouch")] + counts)
+  line(
+    "Pouch",
+    () => for piece in Piece.all {
+      count = money.count(piece)
+      ui.label("{piece.text()}×{count} ".pad_end(9), style: piece_style(piece, count))
+    },
+  )
 }
 
 fn piece_style(piece: Piece, count: Size) -> Style {

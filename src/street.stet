@@ -1,9 +1,12 @@
 // Draws the stretch of road that fits on the screen, below a map of all of it.
 import extra/tui { Frame, Style }
 import ./day { Call, Day }
-import ./look { bad, badge, bar, cedis, faint, good, paint, plain, put_centered, strong, urgent }
-import ./passengers { patience }
+import ./look {
+  bad, badge, bags, bar, cedis, faint, good, paint, plain, put_centered, strong, urgent,
+}
+import ./passengers { Passengers, patience }
 import ./routes { Route }
+import ./seller { Handing }
 import ./traffic { Bus, Light, road_end, stop_line }
 import ./units { cell }
 
@@ -29,10 +32,11 @@ pub fn draw(edit frame: Frame, day: Day) {
   camera = Camera.on(day.seller.position, frame.columns)
   draw_map(edit frame, day)
   draw_roadside(edit frame, camera, day.traffic.light)
-  for bus in day.traffic.buses { draw_bus(edit frame, camera, bus) }
+  for bus in day.traffic.buses { draw_bus(edit frame, camera, bus, day.passengers) }
   for call in day.calls() { draw_call(edit frame, camera, day, call) }
   draw_distant_calls(edit frame, camera, day)
   draw_seller(edit frame, camera, day)
+  if day.seller.handing is some(handing) { draw_handing(edit frame, camera, day, handing) }
 }
 
 fn map_column(frame: Frame, position: Int) -> Int { (position * frame.columns).floor_div(road_end) }
@@ -86,7 +90,7 @@ table motto(route: Route) -> Str {
   :dansoman => "observers are worried"
 }
 
-fn draw_bus(edit frame: Frame, camera: Camera, bus: Bus) {
+fn draw_bus(edit frame: Frame, camera: Camera, bus: Bus, riders: Passengers) {
   (tail, front) = (camera.column(bus.tail()), camera.column(bus.front))
   length = front - tail
   edge = Style { color: paint(bus.route) }
@@ -96,7 +100,13 @@ fn draw_bus(edit frame: Frame, camera: Camera, bus: Bus) {
   frame.put(tail, window_row, " ".repeat(length - 6), side)
   frame.put(front - 6, window_row, "  o █▙", edge)
   for seat in bus.route.seats() {
-    put_centered(edit frame, camera.column(bus.position(seat)), window_row, "  o  ", faint)
+    (face, style) = match riders.at(seat) {
+      some(:served) => (" ^‿^ ", plain)
+      some(:given_up) => (" -_- ", faint)
+      some(:calling(_, _)) | none => ("  o  ", faint)
+    }
+
+    put_centered(edit frame, camera.column(bus.position(seat)), window_row, face, style)
   }
 
   for row in window_row + 1..wheel_row { frame.put(tail, row, " ".repeat(length), side) }
@@ -122,25 +132,20 @@ const bubble_width = 7
 fn draw_call(edit frame: Frame, camera: Camera, day: Day, call: Call) {
   middle = camera.column(call.position)
   (_, style) = badge(day, call)
+  bubble = Style { ..style, reverse: true }
   for row, line in bubble_lines(day, call) {
-    put_centered(edit frame, middle, bubble_row + row, " ".repeat(bubble_width), Style {
-      ..style,
-      reverse: true,
-    })
-
-    put_centered(edit frame, middle, bubble_row + row, line, Style { ..style, reverse: true })
+    put_centered(edit frame, middle, bubble_row + row, " ".repeat(bubble_width), bubble)
+    put_centered(edit frame, middle, bubble_row + row, line, bubble)
   }
 
+  var arms = `\o/`
   if day.passengers.at(call.seat) is some(:calling(_, waited)) {
-    put_centered(
-      edit frame,
-      middle,
-      roof_row - 1,
-      bar(patience - waited, patience, bubble_width),
-      plain,
-    )
-    put_centered(edit frame, middle, window_row, if waited % 16 < 8 { `\o/` } else { "_o/" }, style)
+    patience_left = bar(patience - waited, patience, bubble_width)
+    put_centered(edit frame, middle, roof_row - 1, patience_left, plain)
+    if waited % 16 >= 8 { arms = "_o/" }
   }
+
+  put_centered(edit frame, middle, window_row, arms, style)
 }
 
 fn bubble_lines(day: Day, call: Call) -> List<Text> {
@@ -154,7 +159,12 @@ fn bubble_lines(day: Day, call: Call) -> List<Text> {
     "chg {change}"
   }
 
-  [order.name, order.bags.with_noun("bag", "bags"), "has {cedis(order.payment.value())}", outcome]
+  payment = "has {cedis(order.payment.value())}"
+  match call.handoff {
+    :bag => [order.name, bags(order), payment, outcome]
+    :bill => [order.name, "to pay", payment, outcome]
+    :change => [order.name, "wants", "change", outcome]
+  }
 }
 
 // Points to the callers who are off each side of the screen.
@@ -180,4 +190,19 @@ fn draw_seller(edit frame: Frame, camera: Camera, day: Day) {
   put_centered(edit frame, middle, wheel_row + 1, "(o", strong)
   put_centered(edit frame, middle, wheel_row + 2, `▟█▙`, Style { color: :magenta })
   put_centered(edit frame, middle, wheel_row + 3, if is_mid_stride { " |>" } else { `/ \` }, strong)
+}
+
+// Draws her arm, and what's on its way up to the window or down from it.
+fn draw_handing(edit frame: Frame, camera: Camera, day: Day, handing: Handing) {
+  arm = camera.column(day.seller.position) + 3
+  frame.put(arm - 1, wheel_row + 2, "╯", strong)
+
+  climbed = handing.done * 4 / handing.work
+  (item, row) = match handing.handoff {
+    :bag => ("▒▒", wheel_row + 1 - climbed)
+    :bill => ("[₵]", window_row + 1 + climbed)
+    :change => ("••", wheel_row + 1 - climbed)
+  }
+
+  frame.put(arm - 1, row, item, urgent)
 }

@@ -17,6 +17,8 @@ pub fn show(edit app: App) {
 
   panels.header(app.day)
   ui.canvas(height: :fixed(street.rows), (edit frame) => street.draw(edit frame, app.day))
+  panels.exchange(app.day)
+  panels.news(app.day.news)
   panels.pouch(app.day.till.pouch)
   ui.spacer()
   ui.key_help()

@@ -1,4 +1,5 @@
 import ./day
+import ./look
 
 // The game on a terminal that isn't there.
 type Game { app: App, session: ui.Session }
@@ -53,4 +54,17 @@ test "an arrow takes her to a caller, whose order is over their window" {
   order = game.go_to_first_caller().order
   expect game.screen().contains(order.name)
   expect game.screen().contains("has ₵{order.payment.value()}") and game.screen().contains("▲")
+}
+
+test "the screen follows a sale through its handoffs" {
+  var game = Game.new()
+  order = game.go_to_first_caller().order
+  for step in ["wants", "has {look.bags(order)}", "has paid"] {
+    expect game.screen().contains("Sale   {order.name} {step}")
+    game.press(" ")
+    game.wait(3 * second)
+  }
+
+  expect game.screen().contains("{order.name} is square") and game.screen().contains("^‿^")
+  expect game.screen().contains("Takings ₵{order.cost()}")
 }
