@@ -3,14 +3,17 @@ import random { Rng }
 import ./cash { Cash }
 import ./passengers { Passengers }
 import ./routes { Seat }
-import ./seller { Direction, Handing, Seller }
+import ./seller { Direction, Handing, Request, Seller }
 import ./till { Handoff, Order, Till }
 import ./traffic { Traffic }
 
 const morning_pouch = Cash { counts: [4, 5, 2, 1, 0, 0] }
 
 // The latest thing that the player should be told.
-pub type News = sold(order: Order, change: Cash) | no_change(Order) | outrun(Handoff)
+pub type News =
+  | sold(order: Order, change: Cash)
+  | no_change(order: Order, handoff: Handoff)
+  | outrun(Handoff)
 
 pub type Day {
   rng: Rng,
@@ -72,11 +75,11 @@ pub fn Day.head(edit self, direction: Direction) {
 
 // Asks for the next handoff with the caller that she has chosen, or else one who's within reach. If
 // she's still jogging or has her hands full, she begins it as soon as she can.
-pub fn Day.ask(edit self) {
+pub fn Day.ask(edit self, request: Request) {
   nearby = @calls().first_where(call => @seller.can_reach(call.position))
   call = (@chosen_call() else nearby) else return
   @seller.goal = :window(call.seat)
-  @seller.is_asked = true
+  @seller.request = request
 }
 
 pub fn Day.tick(edit self) {
@@ -89,16 +92,26 @@ pub fn Day.tick(edit self) {
 }
 
 fn Day.begin_handoff(edit self) {
-  if not @seller.is_asked or @seller.handing is not none { return }
+  if @seller.handing is not none { return }
   call = @chosen_call() else return
   if not @seller.can_reach(call.position) { return }
 
-  @seller.is_asked = false
-  if @till.change_for(call.seat, call.order) is some(change) {
-    @seller.handing = Handing.new(call.seat, call.handoff, change.size())
-  } else {
-    @news = :no_change(call.order)
+  request = @seller.request.take() else return
+  change = @till.change_for(call.seat, call.order)
+  if change is none and not can_do_without_change(call.handoff, request) {
+    @news = :no_change(call.order, call.handoff)
+    return
   }
+
+  @news = none
+  @seller.handing = Handing.new(call.seat, call.handoff, (change else Cash {}).size())
+}
+
+table can_do_without_change(handoff: Handoff, request: Request) -> Bool {
+  :bag    | :usual          => false
+  :bag    | :even_if_marked => true
+  :bill   | _               => true
+  :change | _               => false
 }
 
 fn Day.continue_handoff(edit self) {

@@ -53,8 +53,8 @@ fn Day.go_to(edit self, is_wanted: fn(Call) -> Bool) -> Call {
 }
 
 // Does one handoff, and returns the ticks that it took.
-fn Day.hand_over(edit self) -> Int {
-  @ask()
+fn Day.hand_over(edit self, request: Request = :usual) -> Int {
+  @ask(request)
   @tick()
   var ticks = 0
   while @seller.handing is not none {
@@ -81,20 +81,22 @@ test "a marked sale is refused" {
   var day = Day { ..Day.new(1), till: Till.new(Cash.of([:fifty])) }
   call = day.go_to(call => call.order.change_due() > 0)
   expect day.is_marked(call)
-  expect day.hand_over() == 0 and day.till.tabs.is_empty() and day.news == :no_change(call.order)
+  expect day.hand_over() == 0
+    and day.till.tabs.is_empty()
+    and day.news == :no_change(call.order, :bag)
 }
 
 test "she remembers one press, and finishes a handoff before she leaves" {
   var day = Day.new(1)
   call = day.go_to(call => call.order.change_due() == 2)
-  day.ask()
+  day.ask(:usual)
   day.tick()
-  day.ask()
-  day.ask()
+  day.ask(:usual)
+  day.ask(:usual)
   day.wait(5 * second)
   expect day.till.next_handoff(call.seat) == :change
 
-  day.ask()
+  day.ask(:usual)
   day.tick()
   day.seller.take_stride(:back)
   day.wait(2 * second)
@@ -117,4 +119,33 @@ test "a bus that outruns her leaves the exchange unfinished" {
   while day.chosen_call() is some(chased) and chased.speed < seller.jog_speed { day.tick() }
   _ = day.hand_over()
   expect day.news == :outrun(:change) and day.till.tabs[call.seat].debt() == 2
+}
+
+test "a marked sale can be made anyway, and paid off when coins come in" {
+  var day = Day { ..Day.new(1), till: Till.new(Cash {}) }
+  call = day.go_to(call => call.order.change_due() == 2)
+  expect day.hand_over(:even_if_marked) > 0 and day.hand_over() > 0
+  expect day.hand_over(:even_if_marked) == 0 and day.news == :no_change(call.order, :change)
+  expect day.till.tabs[call.seat].debt() == 2
+
+  _ = day.go_to(other => other.order.payment == Cash.of([:two, :one]))
+  expect day.hand_over() > 0 and day.hand_over() > 0
+  _ = day.go_to(other => other.seat == call.seat)
+  expect day.hand_over() > 0 and day.till.tabs.is_empty()
+}
+
+test "an unfinished exchange waits for its bus, and the same passenger comes back to finish it" {
+  handoffs_done = each(1, 2)
+  var day = Day.new(1)
+  call = day.go_to(call => call.order.change_due() == 2)
+  for _ in 0..handoffs_done { _ = day.hand_over() }
+  tab = day.till.tabs[call.seat]
+
+  while day.traffic.light_number < 2 { day.tick() }
+  expect day.call_at(call.seat) is none and day.till.tabs[call.seat] == tab
+
+  expect day.go_to(other => other.seat == call.seat).order == call.order
+  expect day.traffic.light_number == 3
+  for _ in handoffs_done..3 { _ = day.hand_over() }
+  expect day.till.tabs.is_empty() and day.till.takings == call.order.cost()
 }

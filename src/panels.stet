@@ -28,7 +28,7 @@ fn countdown(light: Light) {
 }
 
 // One row of the screen, with a heading at its left.
-fn line(heading: Str, content: fn()) {
+pub fn line(heading: Str, content: fn()) {
   ui.row(height: :fixed(1), () => {
     ui.label(" {heading}".pad_end(8), style: faint)
     content()
@@ -93,7 +93,9 @@ fn news_text(item: News) -> (Text, Style) {
   match item {
     :sold(order, change) if change.size() == 0 => ("{order.name} paid exactly. Coins!", good)
     :sold(order, change) => ("{order.name} is square, with {change.text()} in change.", good)
-    :no_change(order) => ("The pouch can't make {cedis(order.change_due())} for {order.name}.", bad)
+    :no_change(order, :bag) =>
+      ("No change for {order.name}. Press o to sell anyway, and owe it.", bad)
+    :no_change(order, _) => ("No change for {order.name} yet. Find someone with coins.", bad)
     :outrun(handoff) => ("Too late! The bus got away before the {handoff.name}.", bad)
   }
 }

@@ -20,6 +20,9 @@ pub table Direction | sign: Int {
   forward           | 1
 }
 
+// Either asks for the next handoff, but only `even_if_marked` starts a sale that can't be changed.
+pub type Request = usual | even_if_marked
+
 // A handoff that's under way. Nothing has changed hands until all of its work is done.
 pub data Handing { seat: Seat, handoff: Handoff, work: Int, done: Int = 0 }
 
@@ -49,8 +52,7 @@ pub type Seller {
   pub readonly is_moving: Bool = false,
   pub goal: Goal? = none,
   pub handing: Handing? = none,
-  // Whether the player has asked for a handoff at her goal that she has yet to begin.
-  pub is_asked: Bool = false,
+  pub request: Request? = none,  // What she's been asked to do at her goal, and has yet to begin.
 }
 
 pub fn Seller.new() -> Seller { Seller {} }
@@ -61,7 +63,7 @@ pub fn Seller.chosen_seat(self) -> Seat? {
 
 pub fn Seller.choose(edit self, goal: Goal?) {
   @goal = goal
-  @is_asked = false
+  @request = none
 }
 
 pub fn Seller.can_reach(self, position: Int) -> Bool { (position - @position).abs() <= reach }

@@ -1,6 +1,7 @@
 // What the screen shows, and what each key does.
 import extra/term_ui as ui
 import ./app { App }
+import ./book
 import ./panels
 import ./street
 import ./units { second }
@@ -12,7 +13,8 @@ pub fn show(edit app: App) {
   if ui.every("tick", tick_time) { app.day.tick() }
   if ui.is_pressed(:left, help: "back") { app.day.head(:back) }
   if ui.is_pressed(:right, help: "forward") { app.day.head(:forward) }
-  if ui.is_pressed(:char(' '), help: "hand over") { app.day.ask() }
+  if ui.is_pressed(:char(' '), help: "hand over") { app.day.ask(:usual) }
+  if ui.is_pressed(:char('o'), help: "sell and owe") { app.day.ask(:even_if_marked) }
   if ui.is_pressed(:char('q'), help: "quit") { ui.quit() }
 
   panels.header(app.day)
@@ -20,6 +22,6 @@ pub fn show(edit app: App) {
   panels.exchange(app.day)
   panels.news(app.day.news)
   panels.pouch(app.day.till.pouch)
-  ui.spacer()
+  book.summary(app.day)
   ui.key_help()
 }

@@ -68,3 +68,15 @@ test "the screen follows a sale through its handoffs" {
   expect game.screen().contains("{order.name} is square") and game.screen().contains("^‿^")
   expect game.screen().contains("Takings ₵{order.cost()}")
 }
+
+test "the book says who is owed, and when their bus is back" {
+  var game = Game.new()
+  expect game.screen().contains("Book   Nothing is owed.")
+  call = game.go_to_first_caller()
+  game.press(" ")
+  game.wait(3 * second)
+  expect game.screen().contains("Bright owes you ₵3 · Lapaz bus, here now")
+  game.press(" ")
+  while game.app.day.traffic.bus(call.seat.route) is not none { game.wait(1) }
+  expect game.screen().contains("You owe Bright ₵2 · Lapaz bus, back at light 3 · (2) set aside")
+}
