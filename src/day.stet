@@ -11,7 +11,7 @@ const morning_pouch = Cash { counts: [4, 5, 2, 1, 0, 0] }
 
 // The latest thing that the player should be told.
 pub type News =
-  | sold(order: Order, change: Cash)
+  | sold(order: Order, change: Cash, is_won_over: Bool)
   | no_change(order: Order, handoff: Handoff)
   | outrun(Handoff)
 
@@ -21,6 +21,7 @@ pub type Day {
   pub readonly passengers: Passengers,
   pub readonly seller: Seller = Seller.new(),
   pub readonly till: Till,
+  pub readonly regulars: Size = 0,  // The customers who will look for her tomorrow.
   pub readonly news: News? = none,
 }
 
@@ -132,11 +133,17 @@ fn Day.finish_handoff(edit self, call: Call) {
     }
     :bill => {
       @till.take_bill(call.seat)
-      if not @till.tabs.has(call.seat) { @news = :sold(call.order, Cash {}) }
+      if not @till.tabs.has(call.seat) { @finish_sale(call, Cash {}) }
     }
     :change => {
       change = @till.give_change(call.seat) else panic("the pouch changed while she was counting")
-      @news = :sold(call.order, change)
+      @finish_sale(call, change)
     }
   }
+}
+
+fn Day.finish_sale(edit self, call: Call, change: Cash) {
+  is_won_over = @passengers.is_won_over(call.seat)
+  if is_won_over { @regulars += 1 }
+  @news = :sold(call.order, change, is_won_over)
 }

@@ -74,7 +74,7 @@ test "a sale takes three handoffs" {
   }
 
   expect day.call_at(call.seat) is none and day.till.takings == call.order.cost()
-  expect day.news == :sold(call.order, Cash.of([:two]))
+  expect day.news == :sold(call.order, Cash.of([:two]), true)
 }
 
 test "a marked sale is refused" {
@@ -148,4 +148,31 @@ test "an unfinished exchange waits for its bus, and the same passenger comes bac
   expect day.traffic.light_number == 3
   for _ in handoffs_done..3 { _ = day.hand_over() }
   expect day.till.tabs.is_empty() and day.till.takings == call.order.cost()
+}
+
+// Has her pass up a bag when its buyer has waited this long, and take the bill.
+fn paid_after(ticks: Int) -> (Day, Seat) {
+  var day = Day.new(1)
+  seat = day.go_to(call => call.order.change_due() == 2).seat
+  while day.passengers.at(seat) is some(:calling(_, waited)) and waited < ticks - 1 { day.tick() }
+  _ = day.hand_over()
+  _ = day.hand_over()
+  (day, seat)
+}
+
+test "a customer will look for her tomorrow if she came within eight seconds, and finished" {
+  (ticks, regulars) = each((8 * second - 1, 1), (8 * second, 0))
+  var day = paid_after(ticks).0
+  expect day.regulars == 0
+  _ = day.hand_over()
+  expect day.till.tabs.is_empty() and day.regulars == regulars
+}
+
+test "so will one whose change she kept until their bus came back" {
+  var (day, seat) = paid_after(12 * second)
+  while day.traffic.light_number < 2 { day.tick() }
+  _ = day.go_to(call => call.seat == seat)
+  expect day.regulars == 0
+  _ = day.hand_over()
+  expect day.regulars == 1
 }

@@ -9,6 +9,7 @@ pub const faint = Style { dim: true }
 pub const strong = Style { bold: true }
 pub const good = Style { color: :green, bold: true }
 pub const urgent = Style { color: :yellow, bold: true }
+pub const fond = Style { color: :magenta, bold: true }
 pub const bad = Style { color: :red, bold: true }
 
 pub table paint(route: Route) -> Color {

@@ -3,7 +3,7 @@ import extra/term_ui as ui
 import extra/tui { Style }
 import ./cash { Cash, Piece }
 import ./day { Call, Day, News }
-import ./look { bad, bags, bar, cedis, faint, good, plain, strong, urgent }
+import ./look { bad, bags, bar, cedis, faint, fond, good, plain, strong, urgent }
 import ./till { Handoff }
 import ./traffic { Light, lights_in_a_day, red_ticks }
 import ./units { second }
@@ -16,6 +16,7 @@ pub fn header(day: Day) {
     ui.label("Light {day.traffic.light_number} of {lights_in_a_day}", style: strong)
     countdown(day.traffic.light)
     ui.spacer()
+    ui.label("♥ {day.regulars}", style: fond)
     ui.label("Takings {cedis(day.till.takings)}", style: strong)
   })
 }
@@ -91,8 +92,16 @@ pub fn news(latest: News?) {
 
 fn news_text(item: News) -> (Text, Style) {
   match item {
-    :sold(order, change) if change.size() == 0 => ("{order.name} paid exactly. Coins!", good)
-    :sold(order, change) => ("{order.name} is square, with {change.text()} in change.", good)
+    :sold(order, change, is_won_over) => {
+      how = if change.size() == 0 {
+        "paid exactly"
+      } else {
+        "has {cedis(change.value())} in change"
+      }
+
+      ending = if is_won_over { ", and will look for you tomorrow. ♥" } else { "." }
+      ("{order.name} {how}{ending}", good)
+    }
     :no_change(order, :bag) =>
       ("No change for {order.name}. Press o to sell anyway, and owe it.", bad)
     :no_change(order, _) => ("No change for {order.name} yet. Find someone with coins.", bad)

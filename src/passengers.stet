@@ -8,6 +8,9 @@ import ./units { second }
 
 pub const patience = 16 * second
 
+// A passenger who waits less than this is won over.
+pub const prompt_ticks = patience / 2
+
 // How long a quiet window takes to call, on average.
 const quiet_ticks = 14 * second
 
@@ -40,7 +43,8 @@ const names = (
 pub type Passenger =
   | calling(order: Order, waited: Int)
   | given_up
-  | served  // They have their chips, though the till may still have a tab for them.
+  // They have their chips, though the till may still have a tab for them.
+  | served(is_won_over: Bool)
 
 pub type Passengers { by_seat: Map<Seat, Passenger> = Map(), next_name: Size }
 
@@ -55,7 +59,13 @@ pub fn Passengers.order_at(self, seat: Seat) -> Order? {
   if @at(seat) is some(:calling(order, _)) { order } else { none }
 }
 
-pub fn Passengers.serve(edit self, seat: Seat) { @by_seat[seat] = :served }
+pub fn Passengers.serve(edit self, seat: Seat) {
+  is_prompt = @at(seat) is some(:calling(_, waited)) and waited < prompt_ticks
+  @by_seat[seat] = :served(is_prompt)
+}
+
+// Whether this passenger will look for her tomorrow, once their exchange is finished.
+pub fn Passengers.is_won_over(self, seat: Seat) -> Bool { @at(seat) == :served(true) }
 
 // Nobody gives up while she's `attending` to them, and a passenger with a tab keeps their seat.
 pub fn Passengers.tick(edit self, traffic: Traffic, till: Till, attending: Seat?, edit rng: Rng) {
@@ -63,6 +73,11 @@ pub fn Passengers.tick(edit self, traffic: Traffic, till: Till, attending: Seat?
   for seat, edit passenger in @by_seat {
     if passenger is :calling(order, waited) and attending != seat {
       passenger = if waited + 1 < patience { :calling(order, waited + 1) } else { :given_up }
+    }
+
+    // Whoever rides off without their change will be won over if she keeps it for them.
+    if traffic.bus(seat.route) is none and till.next_handoff(seat) == :change {
+      passenger = :served(true)
     }
   }
 

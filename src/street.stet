@@ -2,9 +2,9 @@
 import extra/tui { Frame, Style }
 import ./day { Call, Day }
 import ./look {
-  bad, badge, bags, bar, cedis, faint, good, paint, plain, put_centered, strong, urgent,
+  bad, badge, bags, bar, cedis, faint, fond, good, paint, plain, put_centered, strong, urgent,
 }
-import ./passengers { Passengers, patience }
+import ./passengers { Passengers, patience, prompt_ticks }
 import ./routes { Route }
 import ./seller { Handing }
 import ./traffic { Bus, Light, road_end, stop_line }
@@ -101,7 +101,8 @@ fn draw_bus(edit frame: Frame, camera: Camera, bus: Bus, riders: Passengers) {
   frame.put(front - 6, window_row, "  o █▙", edge)
   for seat in bus.route.seats() {
     (face, style) = match riders.at(seat) {
-      some(:served) => (" ^‿^ ", plain)
+      some(:served(true)) => (" ♥‿♥ ", fond)
+      some(:served(false)) => (" ^‿^ ", plain)
       some(:given_up) => (" -_- ", faint)
       some(:calling(_, _)) | none => ("  o  ", faint)
     }
@@ -142,6 +143,10 @@ fn draw_call(edit frame: Frame, camera: Camera, day: Day, call: Call) {
   if day.passengers.at(call.seat) is some(:calling(_, waited)) {
     patience_left = bar(patience - waited, patience, bubble_width)
     put_centered(edit frame, middle, roof_row - 1, patience_left, plain)
+    if waited < prompt_ticks {
+      frame.put(middle - bubble_width / 2, roof_row - 1, "♥", fond)
+    }
+
     if waited % 16 >= 8 { arms = "_o/" }
   }
 

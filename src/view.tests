@@ -45,7 +45,7 @@ fn Game.go_to_first_caller(edit self) -> day.Call {
   while @app.day.calls().is_empty() { @wait(1) }
   call = @app.day.calls()[0]
   @press(if call.position > @app.day.seller.position { "\x1b[C" } else { "\x1b[D" })
-  @wait(8 * second)
+  while @app.day.chosen_call()?.position != @app.day.seller.position { @wait(1) }
   call
 }
 
@@ -65,8 +65,8 @@ test "the screen follows a sale through its handoffs" {
     game.wait(3 * second)
   }
 
-  expect game.screen().contains("{order.name} is square") and game.screen().contains("^‿^")
-  expect game.screen().contains("Takings ₵{order.cost()}")
+  expect game.screen().contains("{order.name} has ₵2 in change, and will look for you tomorrow.")
+  expect game.screen().contains("♥ 1   Takings ₵{order.cost()}")
 }
 
 test "the book says who is owed, and when their bus is back" {
