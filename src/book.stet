@@ -26,7 +26,8 @@ fn describe(seat: Seat, tab: Tab, traffic: Traffic) -> Text {
     "{tab.order.name} owes you {cedis(tab.order.cost())}"
   }
 
-  set_aside = if tab.set_aside.size() > 0 { " · {tab.set_aside.text()} set aside" } else { "" }
+  kept = tab.set_aside.value()
+  set_aside = if kept > 0 { " · {cedis(kept)} set aside" } else { "" }
   "{balance} · {seat.route.sign} bus, {whereabouts(seat.route, traffic)}{set_aside}"
 }
 
@@ -54,4 +55,10 @@ pub fn summary(day: Day) {
       line("", () => ui.label("and {all.size - shown} more", style: faint))
     }
   })
+}
+
+// Shows every entry, in a list that scrolls.
+pub fn in_full(day: Day) {
+  all = entries(day)
+  ui.scroll_list("book", all.size, row => ui.text(all[row].text))
 }

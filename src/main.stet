@@ -6,18 +6,15 @@ import io
 import screen_io { ScreenIo }
 import terminal
 import extra/term_ui as ui
-import ./app { App }
+import ./app { App, random_day_number }
 import ./view
 
 // Sell plantain chips through bus windows before the light turns green.
 data Options {
-  seed: Int?,  // play the day that has this number, and not a random one
+  day: Int?,  // play the day that has this number, and not a random one
 }
 
-Options is cli.Cli { seed as "--seed N" }
-
-// Random days have short numbers, so that they're easy to type again.
-const random_days = 100_000
+Options is cli.Cli { day as "--day N" }
 
 // How long the program has to finish after a signal such as SIGTERM.
 const time_to_stop = 5s
@@ -38,7 +35,7 @@ fn run_on_screen(edit app: App) -> ui.Ending {
 
 fn main() -> u8 {
   options = cli.read<Options>("chips") catch e { return cli.report(e) }
-  var app = App.new(options.seed else Random.below(random_days))
+  var app = App.new(options.day else random_day_number())
   ending = run_on_screen(edit app) catch e {
     return io.report(1, "chips: can't use the terminal: {e}")
   }

@@ -43,6 +43,13 @@ pub type Till {
 
 pub fn Till.new(pouch: Cash) -> Till { Till { float: pouch.value(), pouch } }
 
+// All of the money that she has on her, including the change that's set aside.
+pub fn Till.held(self) -> Int {
+  claim result == @float + @takings + @tabs.values().sum(tab => tab.debt())
+
+  @pouch.value() + @tabs.values().sum(tab => tab.set_aside.value())
+}
+
 pub fn Till.next_handoff(self, seat: Seat) -> Handoff {
   tab = @tabs.get(seat) else return :bag
   if tab.is_paid { :change } else { :bill }

@@ -1,4 +1,4 @@
-import ./day
+import ./day { Call }
 import ./look
 
 // The game on a terminal that isn't there.
@@ -41,10 +41,14 @@ test "buses roll in as the light counts down" {
 }
 
 // Waits for a call, and jogs to it.
-fn Game.go_to_first_caller(edit self) -> day.Call {
-  while @app.day.calls().is_empty() { @wait(1) }
-  call = @app.day.calls()[0]
-  @press(if call.position > @app.day.seller.position { "\x1b[C" } else { "\x1b[D" })
+fn Game.go_to_first_caller(edit self) -> Call {
+  while not @app.day.calls().any(call => call.handoff == :bag) { @wait(1) }
+  call = @app.day.calls().filter(each_call => each_call.handoff == :bag)[0]
+  while @app.day.seller.chosen_seat() != call.seat {
+    from = @app.day.chosen_call()?.position else @app.day.seller.position
+    @press(if call.position > from { "\x1b[C" } else { "\x1b[D" })
+  }
+
   while @app.day.chosen_call()?.position != @app.day.seller.position { @wait(1) }
   call
 }
@@ -78,5 +82,45 @@ test "the book says who is owed, and when their bus is back" {
   expect game.screen().contains("Bright owes you ₵3 · Lapaz bus, here now")
   game.press(" ")
   while game.app.day.traffic.bus(call.seat.route) is not none { game.wait(1) }
-  expect game.screen().contains("You owe Bright ₵2 · Lapaz bus, back at light 3 · (2) set aside")
+  expect game.screen().contains("You owe Bright ₵2 · Lapaz bus, back at light 3 · ₵2 set aside")
+}
+
+fn Game.skip_to_dusk(edit self) {
+  while not @app.day.is_over() { @app.day.tick() }
+}
+
+test "the day ends with the takings, tomorrow's customers and what's unfinished" {
+  var game = Game.new()
+  for handoffs in [3, 2, 1] {
+    _ = game.go_to_first_caller()
+    for _ in 0..handoffs {
+      game.press(" ")
+      game.wait(2 * second)
+    }
+
+    while game.app.day.traffic.light is :red(_) { game.app.day.tick() }
+    while game.app.day.traffic.light is :green { game.app.day.tick() }
+  }
+
+  game.skip_to_dusk()
+  lines = game.screen().lines().map(line => Text(line.trim())).filter(line => not line.is_empty())
+  expect lines[1..] == [
+    "Takings     ₵9 for 3 bags",
+    "You began with ₵34, and now hold ₵47.",
+    "Tomorrow    1 customer will look for you",
+    "♥",
+    "Unfinished  2 exchanges: you owe ₵4, and are owed ₵3",
+    "You owe Kojo ₵4 · Kaneshie bus, gone for the day · ₵4 set aside",
+    "Korkor owes you ₵3 · Achimota bus, gone for the day · ₵2 set aside",
+    "n new game   r this day again   q quit",
+  ]
+}
+
+test "a day can be played again, and a stray space doesn't close the report" {
+  var game = Game.new()
+  game.skip_to_dusk()
+  game.press(" ")
+  expect game.screen().contains("₵0 for 0 bags") and game.screen().contains("Everyone is square")
+  game.press("r")
+  expect game.screen().contains("Light 1 of 6   RED 40s") and game.app.day_number == 1
 }

@@ -1,0 +1,50 @@
+// The screen that ends the day.
+import extra/term_ui as ui
+import extra/tui { Style }
+import ./book
+import ./day { Day }
+import ./look { cedis, faint, fond, good, strong, urgent }
+import ./till { Till, bag_price }
+
+pub fn show(day: Day, day_number: Int) {
+  ui.column(height: :fill, gap: 1, padding: (2, 1), () => {
+    ui.row(() => {
+      ui.label("Dusk. The last bus has gone, and you sit down to count.", style: strong)
+      ui.spacer()
+      ui.label("Day {day_number}", style: faint)
+    })
+
+    section("Takings", good, () => takings(day.till))
+    section("Tomorrow", fond, () => tomorrow(day.regulars))
+    section("Unfinished", urgent, () => unfinished(day.till))
+    book.in_full(day)
+  })
+}
+
+fn section(title: Str, style: Style, content: fn()) {
+  ui.row(() => {
+    ui.label(title.pad_end(12), style: style)
+    ui.column(width: :fill, content)
+  })
+}
+
+fn takings(till: Till) {
+  bags = (till.takings / bag_price).with_noun("bag", "bags")
+  ui.label("{cedis(till.takings)} for {bags}", style: strong)
+  ui.label("You began with {cedis(till.float)}, and now hold {cedis(till.held())}.")
+}
+
+fn tomorrow(regulars: Size) {
+  ui.label("{regulars.with_noun("customer", "customers")} will look for you", style: strong)
+  if regulars > 0 { ui.text("♥ ".repeat(regulars), style: fond) }
+}
+
+fn unfinished(till: Till) {
+  tabs = till.tabs.values()
+  if tabs.is_empty() { return ui.label("None. Everyone is square.", style: strong) }
+
+  debts = cedis(tabs.sum(tab => tab.debt()))
+  unpaid = cedis(tabs.filter(tab => not tab.is_paid).sum(tab => tab.order.cost()))
+  count = tabs.size.with_noun("exchange", "exchanges")
+  ui.label("{count}: you owe {debts}, and are owed {unpaid}", style: strong)
+}
