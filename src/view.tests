@@ -5,7 +5,7 @@ import ./look
 type Game { app: App, session: ui.Session }
 
 fn Game.new() -> Game {
-  var game = Game { app: App.new(1), session: ui.Session.new((80, 24)) }
+  var game = Game { app: App.new(1, :selling), session: ui.Session.new((80, 24)) }
   _ = game.screen()
   game
 }
@@ -123,4 +123,33 @@ test "a day can be played again, and a stray space doesn't close the report" {
   expect game.screen().contains("₵0 for 0 bags") and game.screen().contains("Everyone is square")
   game.press("r")
   expect game.screen().contains("Light 1 of 6   RED 40s") and game.app.day_number == 1
+}
+
+test "no time passes while the game is paused, or the guide is up" {
+  (key, title) = each(("p", "Paused"), ("?", "CHIPS BEFORE THE GREEN"))
+  var game = Game.new()
+  game.press(key)
+  game.wait(3 * second)
+  expect game.screen().contains(title) and not game.screen().contains("…")
+  game.press(" ")
+  expect game.screen().contains("RED 40s")
+  game.wait(second)
+  expect game.screen().contains("RED 39s")
+}
+
+test "the game waits for a terminal that's too small" {
+  var game = Game.new()
+  game.session.resize(each((79, 24), (80, 23), (1, 1), (0, 0)))
+  _ = game.screen()
+  game.wait(3 * second)
+  game.session.resize((80, 24))
+  expect game.screen().contains("RED 40s")
+}
+
+test "q quits from every page" {
+  var game = Game.new()
+  game.press(each("", "p", "?"))
+  if each(false, true) { game.skip_to_dusk() }
+  game.press("q")
+  expect game.session.has_quit()
 }
