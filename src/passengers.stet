@@ -17,17 +17,17 @@ const quiet_ticks = 14 * second
 // The bags that are wanted, the money that's held up, and how common that is. Only the first five
 // bring in coins, and the rest take more out.
 const offers: List<(Bags, List<Piece>, F64)> = [
-  (1, [:two, :one], 13.0),
-  (1, [:one, :one, :one], 3.0),
-  (2, [:two, :two, :two], 5.0),
+  (1, [:two, :one], 10.0),
+  (1, [:one, :one, :one], 2.0),
+  (2, [:two, :two, :two], 4.0),
   (2, [:five, :one], 3.0),
-  (3, [:five, :two, :two], 3.0),
-  (1, [:five], 19.0),
-  (1, [:ten], 10.0),
+  (3, [:five, :two, :two], 2.0),
+  (1, [:five], 21.0),
+  (1, [:ten], 12.0),
   (1, [:twenty], 7.0),
   (1, [:fifty], 2.0),
   (2, [:five, :two], 4.0),
-  (2, [:ten], 11.0),
+  (2, [:ten], 13.0),
   (2, [:twenty], 6.0),
   (3, [:ten], 7.0),
   (3, [:twenty], 4.0),

@@ -1,0 +1,143 @@
+// Plays whole days by the player's own keys, and checks the rules in NOTES.md at every tick.
+import random
+import ./cash { Cash, Piece }
+import ./day { Call, Day }
+import ./routes { Route, Seat }
+import ./units { cell, second }
+
+// A day, and what an onlooker has seen of it.
+type Watched {
+  day: Day,
+  // The open sales that were started with the usual key, which promises their change.
+  promised: Set<Seat> = Set(),
+  has_sold_on_credit: Bool = false,
+}
+
+fn Watched.new(seed: Int) -> Watched { Watched { day: Day.new(seed) } }
+
+fn pieces_held(today: Day) -> Cash {
+  var held = today.till.pouch
+  for _, tab in today.till.tabs { held = held.plus(tab.set_aside) }
+  held
+}
+
+fn Watched.tick(edit self) {
+  before = copy @day
+  @day.tick()
+  changed = Route.all
+    .flat_map(route => route.seats())
+    .filter(seat => @day.till.tabs.get(seat) != before.till.tabs.get(seat))
+  match changed {
+    [] => expect pieces_held(@day) == pieces_held(before)
+      and @day.till.takings == before.till.takings
+    [seat] => @check_handoff(before, seat)
+    else => panic("two exchanges moved at once")
+  }
+
+  for seat, tab in @day.till.tabs {
+    // Whoever is in the book calls for her whenever their bus is at the curb.
+    if @day.traffic.seats_at_curb().has(seat) {
+      expect @day.calls().any(call => call.seat == seat and call.order == tab.order)
+    }
+
+    if @promised.has(seat) { expect @day.till.change_for(seat, tab.order) is not none }
+  }
+}
+
+fn Watched.check_handoff(edit self, before: Day, seat: Seat) {
+  window = @day.traffic.position(seat) else panic("that bus is away")
+  expect (window - @day.seller.position).abs() <= 3 * cell
+
+  (had, has) = (pieces_held(before), pieces_held(@day))
+  after = @day.till.tabs.get(seat)
+  tab = before.till.tabs.get(seat) else {
+    opened = after else panic("nothing changed")
+    expect has == had and not opened.is_paid and before.call_at(seat)?.order == opened.order
+    if not @has_sold_on_credit { @promised.add(seat) }
+    return
+  }
+
+  due = tab.order.payment.value() - 3 * tab.order.bags
+  if tab.is_paid {
+    expect after is none and had.holds(has) and had.value() - has.value() == due
+  } else {
+    expect has == had.plus(tab.order.payment)
+    expect after?.is_paid == if due == 0 { none } else { some(true) }
+  }
+
+  if after is none { _ = @promised.swap_remove(seat) }
+}
+
+test "the rules hold whatever keys are pressed" {
+  var rng = random.new(each(0..6)), watched = Watched.new(rng.below(1000))
+  uses_credit = each(false, true)
+  while not watched.day.is_over() {
+    match rng.below(60) {
+      0 => watched.day.head(:back)
+      1 => watched.day.head(:forward)
+      2..=9 => watched.day.ask(:usual)
+      10 if uses_credit => {
+        watched.day.ask(:even_if_marked)
+        watched.has_sold_on_credit = true
+      }
+      else => {}
+    }
+
+    watched.tick()
+  }
+
+  expect watched.day.till.takings > 0
+}
+
+// A `hasty` player goes to the nearest sale that isn't marked, and a `thrifty` one will go further
+// for coins.
+type Player = hasty | thrifty
+
+fn Player.choose(self, today: Day) -> Call? {
+  today.calls().filter(call => not today.is_marked(call)).min_by(call => {
+    detour = if call.handoff != :bag {
+      100
+    } else if self == :thrifty and call.order.change_due() == 0 {
+      70
+    } else {
+      0
+    }
+
+    (call.position - today.seller.position).abs() - detour * cell
+  })
+}
+
+// Presses one key, as a person might a few times a second.
+fn Player.press(self, edit today: Day) {
+  wanted = @choose(today) else return
+  if today.seller.chosen_seat() == wanted.seat { return today.ask(:usual) }
+
+  from = today.chosen_call()?.position else today.seller.position
+  if wanted.position == from { return today.ask(:usual) }
+  today.head(if wanted.position > from { :forward } else { :back })
+}
+
+// Plays ten days, and returns the takings and the percentage of calls that were marked.
+fn Player.play(self) -> (Int, Int) {
+  var takings = 0, calls = 0, marked = 0
+  for seed in 0..10 {
+    var watched = Watched.new(seed)
+    while not watched.day.is_over() {
+      @press(edit watched.day)
+      for _ in 0..second / 3 { watched.tick() }
+      calls += watched.day.calls().size
+      marked += watched.day.calls().count(call => watched.day.is_marked(call))
+    }
+
+    takings += watched.day.till.takings
+  }
+
+  (takings, marked * 100 / calls)
+}
+
+test "coins run short, and it pays to go out of her way for them" {
+  (hasty_takings, hasty_marked) = Player.hasty.play()
+  (thrifty_takings, thrifty_marked) = Player.thrifty.play()
+  expect 1500 < hasty_takings < thrifty_takings
+  expect 15 < thrifty_marked < hasty_marked < 60
+}
