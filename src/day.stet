@@ -65,6 +65,8 @@ pub fn Day.current_call(self) -> Call? {
 // Sends her to the next caller that way, beyond the one that she has chosen. If there's none, she
 // jogs a little way, but one key too many doesn't take her from a caller while the light is red.
 pub fn Day.head(edit self, direction: Direction) {
+  claim identical(@till, old @till)
+
   from = @chosen_call()?.position else @seller.position
   beyond = @calls().filter(call => (call.position - from) * direction.sign > 0)
   if beyond.min_by(call => call.position * direction.sign) is some(next) {
@@ -77,13 +79,33 @@ pub fn Day.head(edit self, direction: Direction) {
 // Asks for the next handoff with the caller that she has chosen, or else one who's within reach. If
 // she's still jogging or has her hands full, she begins it as soon as she can.
 pub fn Day.ask(edit self, request: Request) {
+  claim identical(@till, old @till)
+
   nearby = @calls().first_where(call => @seller.can_reach(call.position))
   call = (@chosen_call() else nearby) else return
   @seller.goal = :window(call.seat)
   @seller.request = request
 }
 
+// Whether this seat's bus is on the road, and she's beside its window.
+spec fn Day.is_at(self, seat: Seat) -> Bool {
+  @traffic.bus(seat.route) is some(bus) and @seller.can_reach(bus.position(seat))
+}
+
 pub fn Day.tick(edit self) {
+  // Nothing in the book changes unless she's at that window, so a debt outlasts its bus's absence.
+  claim every seat: Seat {
+    @till.tabs.get(seat) == (old @till).tabs.get(seat) or @is_at(seat)
+  }
+
+  // A debt stays as it is until she hands over that much.
+  claim every seat, tab in (old @till).tabs {
+    if tab.is_paid and @till.tabs.get(seat) != some(tab) {
+      not @till.tabs.has(seat)
+        and @till.pouch.value() == (old @till).pouch.value() + tab.set_aside.value() - tab.debt()
+    }
+  }
+
   @traffic.tick(edit @rng)
   @passengers.tick(@traffic, @till, @seller.handing?.seat, edit @rng)
   @seller.jog(@traffic)

@@ -62,6 +62,8 @@ pub fn Till.within_reach(self, seat: Seat) -> Cash {
 
 // The change that this passenger would get now. If it's none, the sale is marked.
 pub fn Till.change_for(self, seat: Seat, order: Order) -> Cash? {
+  claim result == make_change(@within_reach(seat), order.payment.value() - order.bags * bag_price)
+
   make_change(@within_reach(seat), order.change_due())
 }
 
