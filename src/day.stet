@@ -84,7 +84,7 @@ pub fn Day.ask(edit self, request: Request) {
   nearby = @calls().first_where(call => @seller.can_reach(call.position))
   call = (@chosen_call() else nearby) else return
   @seller.goal = :window(call.seat)
-  @seller.request = request
+  @seller.requests.push_back(request)
 }
 
 // Whether this seat's bus is on the road, and she's beside its window.
@@ -119,10 +119,11 @@ fn Day.begin_handoff(edit self) {
   call = @chosen_call() else return
   if not @seller.can_reach(call.position) { return }
 
-  request = @seller.request.take() else return
+  request = @seller.requests.pop_front() else return
   change = @till.change_for(call.seat, call.order)
   if change is none and not can_do_without_change(call.handoff, request) {
     @news = :no_change(call.order, call.handoff)
+    @seller.requests.clear()
     return
   }
 

@@ -86,21 +86,24 @@ test "a marked sale is refused" {
     and day.news == :no_change(call.order, :bag)
 }
 
-test "she remembers one press, and finishes a handoff before she leaves" {
+test "each press is one handoff, however early it comes" {
+  (presses, next) = each((1, some(Handoff.bill)), (2, some(Handoff.change)), (3, none), (50, none))
   var day = Day.new(1)
   call = day.go_to(call => call.order.change_due() == 2)
-  day.ask(:usual)
-  day.tick()
-  day.ask(:usual)
-  day.ask(:usual)
-  day.wait(5 * second)
-  expect day.till.next_handoff(call.seat) == :change
+  for _ in 0..presses { day.ask(:usual) }
+  day.wait(10 * second)
+  expect day.call_at(call.seat)?.handoff == next
+    and day.till.tabs.keys().all(seat => seat == call.seat)
+}
 
-  day.ask(:usual)
+test "when she's sent away, she finishes the handoff in her hands and no more" {
+  var day = Day.new(1)
+  call = day.go_to(call => call.order.change_due() == 2)
+  for _ in 0..3 { day.ask(:usual) }
   day.tick()
   day.seller.take_stride(:back)
-  day.wait(2 * second)
-  expect day.till.tabs.is_empty() and day.seller.position < call.position
+  day.wait(5 * second)
+  expect day.till.next_handoff(call.seat) == :bill and day.seller.position < call.position
 }
 
 test "a handoff is slower beside a bus that's rolling" {

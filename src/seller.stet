@@ -52,7 +52,8 @@ pub type Seller {
   pub readonly is_moving: Bool = false,
   pub goal: Goal? = none,
   pub handing: Handing? = none,
-  pub request: Request? = none,  // What she's been asked to do at her goal, and has yet to begin.
+  // The handoffs that she's been asked to make at her goal, and has yet to begin.
+  pub requests: Deque<Request> = Deque(),
 }
 
 pub fn Seller.new() -> Seller { Seller {} }
@@ -63,7 +64,7 @@ pub fn Seller.chosen_seat(self) -> Seat? {
 
 pub fn Seller.choose(edit self, goal: Goal?) {
   @goal = goal
-  @request = none
+  @requests.clear()
 }
 
 pub fn Seller.can_reach(self, position: Int) -> Bool { (position - @position).abs() <= reach }

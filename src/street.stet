@@ -168,7 +168,7 @@ fn bubble_lines(day: Day, call: Call) -> List<Text> {
   match call.handoff {
     :bag => [order.name, bags(order), payment, outcome]
     :bill => [order.name, "to pay", payment, outcome]
-    :change => [order.name, "wants", "change", outcome]
+    :change => [order.name, "is owed", change, badge(day, call).0]
   }
 }
 
