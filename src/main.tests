@@ -36,3 +36,17 @@ test "it says so if there's no terminal" {
   Terminal.attached = false
   expect main() == 1 and Log.lines.any(line => line.contains("can't use the terminal"))
 }
+
+test "a numbered day is played from the guide to dusk in under five minutes" {
+  run_as_written()
+  Env.arguments = ["--day", "4242"]
+  Stdin.after(1s, " ")
+  Stdin.after(5m, "q")
+  expect main() == 0
+  expect Stdout.out.contains("Dusk.") and Stdout.out.contains("4242")
+}
+
+test "a day that isn't a number is refused" {
+  Env.arguments = ["--day", "monday"]
+  expect main() == 2
+}

@@ -50,7 +50,7 @@ fn paused(today: Day, edit page: Page) {
     book.in_full(today)
   })
 
-  key_help("space carry on")
+  key_help("space carry on   ↑ ↓ scroll")
   if ui.is_pressed(:char(' ')) or ui.is_pressed(:char('p')) { page = :selling }
 }
 
@@ -75,7 +75,7 @@ fn roadside(edit today: Day, edit page: Page) {
 // Space does nothing here, since the player may still be pressing it as the day ends.
 fn dusk(edit state: App) {
   report.show(state.day, state.day_number)
-  key_help("n new game   r this day again")
+  key_help("n new game   r this day again   ↑ ↓ scroll")
   if ui.is_pressed(:char('n')) { state = App.new(random_day_number(), :selling) }
   if ui.is_pressed(:char('r')) { state = App.new(state.day_number, :selling) }
 }

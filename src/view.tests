@@ -1,3 +1,4 @@
+import random
 import ./day { Call }
 import ./look
 
@@ -112,7 +113,7 @@ test "the day ends with the takings, tomorrow's customers and what's unfinished"
     "Unfinished  2 exchanges: you owe ₵4, and are owed ₵3",
     "You owe Kojo ₵4 · Kaneshie bus, gone for the day · ₵4 set aside",
     "Korkor owes you ₵3 · Achimota bus, gone for the day · ₵2 set aside",
-    "n new game   r this day again   q quit",
+    "n new game   r this day again   ↑ ↓ scroll   q quit",
   ]
 }
 
@@ -152,4 +153,51 @@ test "q quits from every page" {
   if each(false, true) { game.skip_to_dusk() }
   game.press("q")
   expect game.session.has_quit()
+}
+
+test "a whole day of random keys can be drawn, on a small terminal or a very wide one" {
+  var game = Game.new(), rng = random.new(5)
+  game.session.resize(each((80, 24), (260, 60)))
+  keys = ["\x1b[C", "\x1b[D", " ", " ", "o"]
+  while not game.app.day.is_over() {
+    game.press(keys[rng.below(keys.size)])
+    for _ in 0..rng.below(30) { game.app.day.tick() }
+  }
+
+  expect game.screen().contains("Dusk")
+}
+
+// Takes every bill that she can get to, and gives nobody their change.
+fn Game.run_up_debts(edit self, until_light: Int) {
+  edit today = @app.day
+  while today.traffic.light_number < until_light {
+    from = today.chosen_call()?.position else today.seller.position
+    if today.chosen_call() is some(call) and call.handoff != :change {
+      if today.seller.handing is none and today.seller.requests.is_empty() {
+        today.ask(:even_if_marked)
+      }
+    } else if today.calls().first_where(call => call.handoff != :change) is some(next) {
+      today.head(if next.position > from { :forward } else { :back })
+    }
+
+    today.tick()
+  }
+}
+
+test "a book that's too long for the street can be read in full while paused, and at dusk" {
+  var game = Game.new()
+  game.run_up_debts(6)
+  tabs = game.app.day.till.tabs.values()
+  expect tabs.size > 20 and game.screen().contains("and {tabs.size - 2} more")
+
+  if each(false, true) { game.skip_to_dusk() } else { game.press("p") }
+  var seen = game.screen()
+  for _ in tabs {
+    game.press("\x1b[B")
+    seen += game.screen()
+  }
+
+  for tab in tabs.filter(tab => tab.is_paid) {
+    expect seen.contains("You owe {tab.order.name} ₵{tab.debt()} ")
+  }
 }
