@@ -17,3 +17,26 @@
 4. No money appears or vanishes: all that I hold is my float, my takings and what I owe.
 5. A sale goes bag, bill, change, and nothing changes hands unless I'm at that window.
 6. A red light gives me forty seconds, and no bus gets away before the green.
+
+## Other rules
+- A bag costs ₵3, and a passenger wants one to three. The tray never runs out.
+- The coins are ₵1 and ₵2, and the bills ₵5, ₵10, ₵20 and ₵50. The float is ₵34, with ₵14 in coins.
+- A sale's change is set aside as its bag goes up, and stays aside even if the bus leaves. The pouch
+  on the screen, the marks and other sales' change all leave it out.
+- Nothing is set aside for a sale that was marked, so coins that come in later can go to anyone.
+- Exact money takes only two handoffs.
+- Counting change takes longer for each piece, and any handoff is slower the faster the bus rolls.
+- Each press of space is one handoff, even while she's jogging or busy. An arrow that sends her
+  elsewhere drops those that haven't begun, but she finishes the one in her hands.
+- She keeps pace with the window that she chose. If the bus outruns her, a half-made handoff hasn't
+  happened. Change is handed over whole or not at all.
+- There are eight buses, four at each light, and each returns at every second light. A green lasts
+  until the road is clear.
+- A passenger who rides off with chips unpaid is in the book too, and pays when their bus returns.
+  Takings count a bag once it's paid for.
+- A window calls at most once at each light, and gives up after sixteen seconds. Someone in the book
+  never gives up.
+- A customer will look for her tomorrow if their exchange is finished, and either she began it within
+  eight seconds of their call, or she kept their change until their bus returned.
+- Time stops in the guide, in a pause, and while the terminal is too small.
+- A day's number gives the same day for the same play. Different play changes who calls later.
