@@ -40,6 +40,7 @@ fn fewest_pieces(pouch: Cash, amount: Size, usable: Size) -> Cash? {
   most = min(pouch.counts[kind], amount / value)
   var best: Cash? = none
   for taken in 0..most + 1 {
+    // `best` is a way to make the amount, and none with fewer than `taken` of this piece beats it.
     invariant if best is some(change) { is_way(change, pouch, amount, usable) }
     invariant every other: Cash {
       if pouch.holds(other)
