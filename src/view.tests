@@ -5,8 +5,8 @@ import ./look
 // The game on a terminal that isn't there.
 type Game { app: App, session: ui.Session }
 
-fn Game.new() -> Game {
-  var game = Game { app: App.new(1, :selling), session: ui.Session.new((80, 24)) }
+fn Game.new(day_number: Int = 1) -> Game {
+  var game = Game { app: App.new(day_number, :selling), session: ui.Session.new((80, 24)) }
   _ = game.screen()
   game
 }
@@ -41,10 +41,14 @@ test "buses roll in as the light counts down" {
   expect game.screen().contains(sign) and game.screen().contains("RED 35s")
 }
 
-// Waits for a call, and jogs to it.
-fn Game.go_to_first_caller(edit self) -> Call {
-  while not @app.day.calls().any(call => call.handoff == :bag) { @wait(1) }
-  call = @app.day.calls().filter(each_call => each_call.handoff == :bag)[0]
+// Waits for a call of this kind, and jogs to it.
+fn Game.go_to(edit self, is_wanted: fn(Call) -> Bool) -> Call {
+  while not @app.day.calls().any(is_wanted) {
+    expect not @app.day.is_over()
+    @wait(1)
+  }
+
+  call = @app.day.calls().filter(is_wanted)[0]
   while @app.day.seller.chosen_seat() != call.seat {
     from = @app.day.chosen_call()?.position else @app.day.seller.position
     @press(if call.position > from { "\x1b[C" } else { "\x1b[D" })
@@ -53,6 +57,13 @@ fn Game.go_to_first_caller(edit self) -> Call {
   while @app.day.chosen_call()?.position != @app.day.seller.position { @wait(1) }
   call
 }
+
+fn Game.go_to_first_caller(edit self) -> Call { @go_to(call => call.handoff == :bag) }
+
+// On this day, someone soon holds up a fifty, and its change is more than her whole float.
+const day_of_a_fifty = 3
+
+fn Game.go_to_marked_caller(edit self) -> Call { @go_to(call => call.order.payment.value() == 50) }
 
 test "an arrow takes her to a caller, whose order is over their window" {
   var game = Game.new()
@@ -72,6 +83,38 @@ test "the screen follows a sale through its handoffs" {
 
   expect game.screen().contains("{order.name} has ₵2 in change, and will look for you tomorrow.")
   expect game.screen().contains("♥ 1   Takings ₵{order.cost()}")
+}
+
+test "space doesn't start a marked sale, however often it's pressed" {
+  var game = Game.new(day_of_a_fifty)
+  order = game.go_to_marked_caller().order
+  expect game.screen().contains("✗ can't make ₵{order.change_due()}")
+  game.press(" ".repeat(each(1, 3)))
+  game.wait(3 * second)
+  expect game.screen().contains("No change for {order.name}. Press o to sell anyway, and owe it.")
+  expect game.screen().contains("Sale   {order.name} wants")
+  expect game.screen().contains("Book   Nothing is owed.") and game.app.day.till.takings == 0
+}
+
+test "o starts a marked sale, and she then owes the change" {
+  var game = Game.new(day_of_a_fifty)
+  order = game.go_to_marked_caller().order
+  game.press("o")
+  game.wait(2 * second)
+  expect game.screen().contains("Book   {order.name} owes you ₵{order.cost()} ")
+  game.press("  ")
+  game.wait(2 * second)
+  expect game.screen().contains("Book   You owe {order.name} ₵{order.change_due()} ")
+  expect game.screen().contains("No change for {order.name} yet.")
+  expect not game.screen().contains("set aside")
+}
+
+test "either key starts a sale that isn't marked, and sets its change aside" {
+  var game = Game.new()
+  order = game.go_to_first_caller().order
+  game.press(each(" ", "o"))
+  game.wait(2 * second)
+  expect game.screen().contains("here now · ₵{order.change_due()} set aside")
 }
 
 test "the book says who is owed, and when their bus is back" {
