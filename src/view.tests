@@ -1,31 +1,7 @@
 import random
 import ./day { Call }
+import ./game { Game }
 import ./look
-
-// The game on a terminal that isn't there.
-type Game { app: App, session: ui.Session }
-
-fn Game.new(day_number: Int = 1) -> Game {
-  var game = Game { app: App.new(day_number, :selling), session: ui.Session.new((80, 24)) }
-  _ = game.screen()
-  game
-}
-
-fn Game.screen(edit self) -> Text {
-  @session.render((edit provider) => with ui.View = edit provider { show(edit @app) }).text()
-}
-
-fn Game.press(edit self, keys: Str) {
-  @session.send_keys(keys)
-  _ = @screen()
-}
-
-fn Game.wait(edit self, ticks: Int) {
-  for _ in 0..ticks {
-    @session.advance(tick_time)
-    _ = @screen()
-  }
-}
 
 test "the screen shows the light and the pouch" {
   var game = Game.new()

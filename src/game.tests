@@ -1,0 +1,29 @@
+// The game on a terminal that isn't there, for the tests that read the screen.
+import extra/term_ui as ui
+import ./app { App }
+import ./units { second }
+import ./view
+
+pub data Game { app: App, session: ui.Session }
+
+pub fn Game.new(day_number: Int = 1) -> Game {
+  var game = Game { app: App.new(day_number, :selling), session: ui.Session.new((80, 24)) }
+  _ = game.screen()
+  game
+}
+
+pub fn Game.screen(edit self) -> Text {
+  @session.render((edit provider) => with ui.View = edit provider { view.show(edit @app) }).text()
+}
+
+pub fn Game.press(edit self, keys: Str) {
+  @session.send_keys(keys)
+  _ = @screen()
+}
+
+pub fn Game.wait(edit self, ticks: Int) {
+  for _ in 0..ticks {
+    @session.advance(1s / second)
+    _ = @screen()
+  }
+}
