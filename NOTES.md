@@ -24,6 +24,7 @@
 - A sale's change is set aside as its bag goes up, and stays aside even if the bus leaves. The pouch
   on the screen, the marks and other sales' change all leave it out.
 - Nothing is set aside for a sale that was marked, so coins that come in later can go to anyone.
+- Change of more than ten pieces is shown as a count of each kind, so that it fits on its line.
 - Exact money takes only two handoffs.
 - Counting change takes longer for each piece, and any handoff is slower the faster the bus rolls.
 - Each press of space is one handoff, even while she's jogging or busy. An arrow that sends her

@@ -77,10 +77,19 @@ fn handoff_progress(day: Day, call: Call, handoff: Handoff) {
   if handoff != :change { return }
 
   if day.till.change_for(call.seat, call.order) is some(change) {
-    ui.label(change.text())
+    ui.label(change_text(change))
   } else {
     ui.label("✗ can't make {cedis(call.order.change_due())}", style: bad)
   }
+}
+
+// More pieces than this may not fit beside the handoffs on a screen of 80 columns.
+const most_pieces_listed = 10
+
+fn change_text(change: Cash) -> Text {
+  if change.size() <= most_pieces_listed { return change.text() }
+  used = Piece.all.reversed().filter(piece => change.count(piece) > 0)
+  used.map(piece => "{piece.text()}×{change.count(piece)}").join(" ")
 }
 
 pub fn news(latest: News?) {
