@@ -8,9 +8,14 @@ import ./units { cell, second }
 // A day, and what an onlooker has seen of it.
 type Watched {
   day: Day,
-  // The open sales that were started with the usual key, which promises their change.
+  // The caller for whom o was pressed, for as long as they're the one that she has chosen.
+  offered_credit: Seat? = none,
+  // Whether the bag that she last began to pass up was marked at that moment.
+  was_marked: Bool = false,
+  // The open sales that weren't marked as she began them, which promises their change.
   promised: Set<Seat> = Set(),
-  has_sold_on_credit: Bool = false,
+  // The promises that she kept while a marked sale was in the book too.
+  kept_beside_credit: Size = 0,
 }
 
 fn Watched.new(seed: Int) -> Watched { Watched { day: Day.new(seed) } }
@@ -21,7 +26,13 @@ fn pieces_held(today: Day) -> Cash {
   held
 }
 
+fn Watched.press_o(edit self) {
+  @day.ask(:even_if_marked)
+  @offered_credit = @day.seller.chosen_seat()
+}
+
 fn Watched.tick(edit self) {
+  if @offered_credit != @day.seller.chosen_seat() { @offered_credit = none }
   before = copy @day
   @day.tick()
   changed = Route.all
@@ -34,13 +45,23 @@ fn Watched.tick(edit self) {
     else => panic("two exchanges moved at once")
   }
 
+  if @day.seller.handing is some(handing) and handing.handoff == :bag and handing.done == 0 {
+    @was_marked = @day.is_marked(@day.call_at(handing.seat) else panic("nobody is calling"))
+    if @was_marked { expect @offered_credit == handing.seat }
+  }
+
   for seat, tab in @day.till.tabs {
     // Whoever is in the book calls for her whenever their bus is at the curb.
     if @day.traffic.seats_at_curb().has(seat) {
       expect @day.calls().any(call => call.seat == seat and call.order == tab.order)
     }
 
-    if @promised.has(seat) { expect @day.till.change_for(seat, tab.order) is not none }
+    if @promised.has(seat) {
+      expect tab.set_aside.value() == tab.order.payment.value() - 3 * tab.order.bags
+      expect @day.till.change_for(seat, tab.order) is not none
+    } else {
+      expect tab.set_aside == Cash {}
+    }
   }
 }
 
@@ -53,7 +74,7 @@ fn Watched.check_handoff(edit self, before: Day, seat: Seat) {
   tab = before.till.tabs.get(seat) else {
     opened = after else panic("nothing changed")
     expect has == had and not opened.is_paid and before.call_at(seat)?.order == opened.order
-    if not @has_sold_on_credit { @promised.add(seat) }
+    if not @was_marked { @promised.add(seat) }
     return
   }
 
@@ -65,28 +86,42 @@ fn Watched.check_handoff(edit self, before: Day, seat: Seat) {
     expect after?.is_paid == if due == 0 { none } else { some(true) }
   }
 
-  if after is none { _ = @promised.swap_remove(seat) }
+  if after is none and @promised.has(seat) {
+    _ = @promised.swap_remove(seat)
+    if due > 0 and @day.till.tabs.size > @promised.size { @kept_beside_credit += 1 }
+  }
 }
 
-test "the rules hold whatever keys are pressed" {
-  var rng = random.new(each(0..6)), watched = Watched.new(rng.below(1000))
-  uses_credit = each(false, true)
+fn play_at_random(day_number: Int, uses_credit: Bool, edit rng: random.Rng) -> Watched {
+  var watched = Watched.new(day_number)
   while not watched.day.is_over() {
     match rng.below(60) {
       0 => watched.day.head(:back)
       1 => watched.day.head(:forward)
       2..=9 => watched.day.ask(:usual)
-      10 if uses_credit => {
-        watched.day.ask(:even_if_marked)
-        watched.has_sold_on_credit = true
-      }
+      10 if uses_credit => watched.press_o()
       else => {}
     }
 
     watched.tick()
   }
 
+  watched
+}
+
+test "the rules hold whatever keys are pressed" {
+  var rng = random.new(each(0..6))
+  uses_credit = each(false, true)
+  watched = play_at_random(rng.below(1000), uses_credit, edit rng)
   expect watched.day.till.takings > 0
+
+  // With o, each of these days really does mix both kinds of sale.
+  expect (watched.kept_beside_credit > 0) == uses_credit
+}
+
+test "they hold on a day of any number" (day_number: Int, keys_seed: Int) {
+  var rng = random.new(keys_seed)
+  expect play_at_random(day_number, true, edit rng).day.till.float == 34
 }
 
 // A `hasty` player goes to the nearest sale that isn't marked, and a `thrifty` one will go further
