@@ -153,6 +153,40 @@ test "an unfinished exchange waits for its bus, and the same passenger comes bac
   expect day.till.tabs.is_empty() and day.till.takings == call.order.cost()
 }
 
+// Has her take a bill at this light, and let the bus go without its change.
+fn debt_left_at(light_number: Int) -> (Day, Seat) {
+  var day = Day.new(1)
+  while day.traffic.light_number < light_number { day.tick() }
+  seat = day.go_to(call => call.order.change_due() > 0).seat
+  _ = day.hand_over()
+  _ = day.hand_over()
+  expect day.traffic.light_number == light_number and day.till.tabs[seat].debt() > 0
+  while day.traffic.bus(seat.route) is not none { day.tick() }
+  (day, seat)
+}
+
+test "a debt that's left at one of the first four lights can be paid two lights later" {
+  left_at = each(1..=4)
+  var (day, seat) = debt_left_at(left_at)
+  tab = day.till.tabs[seat]
+  expect day.traffic.next_visit(seat.route) == left_at + 2
+  expect day.go_to(call => call.seat == seat).order == tab.order
+  expect day.traffic.light_number == left_at + 2 and day.till.tabs[seat] == tab
+  _ = day.hand_over()
+  expect day.till.tabs.is_empty() and day.till.held() == 34 + tab.order.cost()
+}
+
+test "a debt that's left at light 5 or 6 is still in the book at dusk" {
+  var (day, seat) = debt_left_at(each(5, 6))
+  tab = day.till.tabs[seat]
+  while not day.is_over() {
+    expect day.call_at(seat) is none and day.traffic.next_visit(seat.route) is none
+    day.tick()
+  }
+
+  expect day.till.tabs[seat] == tab and day.till.held() == 34 + tab.order.cost() + tab.debt()
+}
+
 // Has her pass up a bag when its buyer has waited this long, and take the bill.
 fn paid_after(ticks: Int) -> (Day, Seat) {
   var day = Day.new(1)
