@@ -24,12 +24,17 @@ pub fn Cash.of(pieces: [Piece]) -> Cash {
 pub fn Cash.count(self, piece: Piece) -> Size { @counts[Int(piece)] }
 
 pub fn Cash.value(self) -> Int {
+  // Every claim about money relies on this, so it's tied to the pieces that the player sees.
+  claim result == Piece.all.sum(piece => piece.value * @count(piece))
+
   [ones, twos, fives, tens, twenties, fifties] = @counts
   ones + 2 * twos + 5 * fives + 10 * tens + 20 * twenties + 50 * fifties
 }
 
 // The number of pieces.
 pub fn Cash.size(self) -> Int {
+  claim result == Piece.all.sum(piece => @count(piece))
+
   [ones, twos, fives, tens, twenties, fifties] = @counts
   ones + twos + fives + tens + twenties + fifties
 }

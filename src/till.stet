@@ -1,6 +1,6 @@
 // All of the seller's money, and her book of unfinished exchanges. Only the three handoffs change
 // it.
-import ./cash { Cash }
+import ./cash { Cash, kinds }
 import ./change { make_change }
 import ./routes { Seat }
 
@@ -57,6 +57,10 @@ pub fn Till.next_handoff(self, seat: Seat) -> Handoff {
 
 // The money that this passenger's change can come from.
 pub fn Till.within_reach(self, seat: Seat) -> Cash {
+  claim every kind in 0..kinds {
+    result.counts[kind] == @pouch.counts[kind] + (@tabs.get(seat)?.set_aside.counts[kind] else 0)
+  }
+
   if @tabs.get(seat) is some(tab) { @pouch.plus(tab.set_aside) } else { @pouch }
 }
 
@@ -86,6 +90,11 @@ pub fn Till.pass_bag(edit self, seat: Seat, order: Order) {
   claim @is_covered(seat) == ((old self).change_for(seat, order) is not none)
   claim @takings == old @takings and has_same_other_tabs(old self, self, seat)
 
+  // The pieces that are set aside are the very ones that left the pouch.
+  claim every kind in 0..kinds {
+    @pouch.counts[kind] + @tabs[seat].set_aside.counts[kind] == (old @pouch).counts[kind]
+  }
+
   set_aside = @change_for(seat, order) else Cash {}
   @pouch = @pouch.minus(set_aside)
   @tabs[seat] = Tab { order, is_paid: false, set_aside }
@@ -105,6 +114,9 @@ pub fn Till.take_bill(edit self, seat: Seat) {
   }
 
   claim has_same_other_tabs(old self, self, seat)
+
+  // The pouch gains just the pieces that were held up, so a bill never turns into coins.
+  claim if (old @tabs).get(seat) is some(tab) { @pouch == (old @pouch).plus(tab.order.payment) }
 
   tab = @tabs[seat]
   @pouch = @pouch.plus(tab.order.payment)
