@@ -24,6 +24,18 @@ pub type Day {
   pub readonly regulars: Size = 0,  // The customers who will look for her tomorrow.
   pub readonly news: News? = none,
 }
+  // Nothing about a sale changes while she's in the middle of one of its handoffs.
+  claim if @seller.handing is some(handing) { is_as_begun(handing, @till, @passengers) }
+
+// Whether this is still the sale's next handoff, and the sale's mark is the one that she saw. She
+// only ever counts out change that she has.
+spec fn is_as_begun(handing: Handing, till: Till, passengers: Passengers) -> Bool {
+  seat = handing.seat
+  order = (till.tabs.get(seat)?.order else passengers.order_at(seat)) else return false
+  handing.handoff == till.next_handoff(seat)
+    and handing.was_marked == (till.change_for(seat, order) is none)
+    and not (handing.handoff == :change and handing.was_marked)
+}
 
 pub fn Day.new(seed: Int) -> Day {
   var rng = random.new(seed)
@@ -65,7 +77,8 @@ pub fn Day.current_call(self) -> Call? {
 // Sends her to the next caller that way, beyond the one that she has chosen. If there's none, she
 // jogs a little way, but one key too many doesn't take her from a caller while the light is red.
 pub fn Day.head(edit self, direction: Direction) {
-  claim identical(@till, old @till)
+  claim identical(@till, old @till) and @seller.handing == (old @seller).handing
+  claim @seller.requests.is_empty() or @seller.requests == (old @seller).requests
 
   from = @chosen_call()?.position else @seller.position
   beyond = @calls().filter(call => (call.position - from) * direction.sign > 0)
@@ -79,7 +92,9 @@ pub fn Day.head(edit self, direction: Direction) {
 // Asks for the next handoff with the caller that she has chosen, or else one who's within reach. If
 // she's still jogging or has her hands full, she begins it as soon as she can.
 pub fn Day.ask(edit self, request: Request) {
-  claim identical(@till, old @till)
+  claim identical(@till, old @till) and @seller.handing == (old @seller).handing
+  claim @seller.requests.items() == (old @seller).requests.items() + [request]
+    or (old self).chosen_call() is none and @seller.requests == (old @seller).requests
 
   nearby = @calls().first_where(call => @seller.can_reach(call.position))
   call = (@chosen_call() else nearby) else return
@@ -106,15 +121,50 @@ pub fn Day.tick(edit self) {
     }
   }
 
+  // A sale has its change set aside just if it wasn't marked as she began to pass up the bag.
+  claim every seat: Seat {
+    if @till.tabs.has(seat) and not (old @till).tabs.has(seat) {
+      (old @seller).handing is some(handing)
+        and handing.seat == seat
+        and handing.handoff == :bag
+        and @till.is_covered(seat) == not handing.was_marked
+    }
+  }
+
+  // That change stays set aside until the sale leaves the book, whoever else she serves.
+  claim every seat: Seat {
+    if (old @till).is_covered(seat) { @till.is_covered(seat) or not @till.tabs.has(seat) }
+  }
+
+  // A marked sale starts only if that's what the player asked for next.
+  claim if @seller.is_selling_on_credit() {
+    (old @seller).is_selling_on_credit() and @seller.handing?.seat == (old @seller).handing?.seat
+      or (old @seller).requests.first() == :even_if_marked
+  }
+
+  // Requests are used up or dropped, and never made up.
+  claim @seller.requests.is_empty()
+    or @seller.requests == (old @seller).requests
+    or @seller.requests.items() == (old @seller).requests.items()[1..]
+
   @traffic.tick(edit @rng)
   @passengers.tick(@traffic, @till, @seller.handing?.seat, edit @rng)
   @seller.jog(@traffic)
-  @continue_handoff()
+  if @seller.handing.take() is some(handing) { @continue_handoff(handing) }
   if @seller.chosen_seat() is not none and @chosen_call() is none { @seller.choose(none) }
   @begin_handoff()
 }
 
 fn Day.begin_handoff(edit self) {
+  // A sale that isn't marked is never refused.
+  claim if (old @seller).handing is none
+      and not (old @seller).requests.is_empty()
+      and (old self).chosen_call() is some(call)
+      and (old self).is_at(call.seat)
+      and not (old self).is_marked(call) {
+    @seller.handing is some(handing) and handing.seat == call.seat
+  }
+
   if @seller.handing is not none { return }
   call = @chosen_call() else return
   if not @seller.can_reach(call.position) { return }
@@ -128,7 +178,7 @@ fn Day.begin_handoff(edit self) {
   }
 
   @news = none
-  @seller.handing = Handing.new(call.seat, call.handoff, (change else Cash {}).size())
+  @seller.handing = Handing.new(call.seat, call.handoff, change)
 }
 
 table can_do_without_change(handoff: Handoff, request: Request) -> Bool {
@@ -138,8 +188,11 @@ table can_do_without_change(handoff: Handoff, request: Request) -> Bool {
   :change | _               => false
 }
 
-fn Day.continue_handoff(edit self) {
-  var handing = @seller.handing.take() else return
+fn Day.continue_handoff(edit self, take handing: Handing) {
+  proved require @seller.handing is none
+  proved require @traffic.bus(handing.seat.route) is none
+    or is_as_begun(handing, @till, @passengers)
+
   if @call_at(handing.seat) is some(call) and @seller.can_reach(call.position) {
     handing.work_beside(call.speed)
     if handing.done < handing.work { @seller.handing = handing } else { @finish_handoff(call) }
@@ -149,6 +202,10 @@ fn Day.continue_handoff(edit self) {
 }
 
 fn Day.finish_handoff(edit self, call: Call) {
+  proved require @seller.handing is none
+  proved require @till.next_handoff(call.seat) != :change
+    or @till.change_for(call.seat, @till.tabs[call.seat].order) is not none
+
   match @till.next_handoff(call.seat) {
     :bag => {
       @till.pass_bag(call.seat, call.order)
@@ -159,8 +216,11 @@ fn Day.finish_handoff(edit self, call: Call) {
       if not @till.tabs.has(call.seat) { @finish_sale(call, Cash {}) }
     }
     :change => {
-      change = @till.give_change(call.seat) else panic("the pouch changed while she was counting")
-      @finish_sale(call, change)
+      change = @till.give_change(call.seat)
+
+      // The pouch can't have changed while she was counting.
+      prove change is not none
+      @finish_sale(call, change else never)
     }
   }
 }

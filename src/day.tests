@@ -107,8 +107,8 @@ test "when she's sent away, she finishes the handoff in her hands and no more" {
 }
 
 test "a handoff is slower beside a bus that's rolling" {
-  var standing = Handing.new(Seat { route: :osu, window: 0 }, :bag, 0)
-  var rolling = Handing.new(Seat { route: :osu, window: 0 }, :bag, 0)
+  var standing = Handing.new(Seat { route: :osu, window: 0 }, :bag, Cash {})
+  var rolling = Handing.new(Seat { route: :osu, window: 0 }, :bag, Cash {})
   standing.work_beside(0)
   rolling.work_beside(20)
   expect standing.done == 2 * rolling.done

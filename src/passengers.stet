@@ -69,6 +69,12 @@ pub fn Passengers.is_won_over(self, seat: Seat) -> Bool { @at(seat) == :served(t
 
 // Nobody gives up while she's `attending` to them, and a passenger with a tab keeps their seat.
 pub fn Passengers.tick(edit self, traffic: Traffic, till: Till, attending: Seat?, edit rng: Rng) {
+  claim if attending is some(seat)
+      and traffic.bus(seat.route) is not none
+      and (old self).order_at(seat) is some(order) {
+    @order_at(seat) == order
+  }
+
   @by_seat.retain((seat, _) => traffic.bus(seat.route) is not none or till.tabs.has(seat))
   for seat, edit passenger in @by_seat {
     if passenger is :calling(order, waited) and attending != seat {

@@ -1,4 +1,5 @@
 // The seller herself: where she is on the curb, and where she's going.
+import ./cash { Cash }
 import ./routes { Seat }
 import ./till { Handoff }
 import ./traffic { Traffic, stop_line }
@@ -23,8 +24,9 @@ pub table Direction | sign: Int {
 // Either asks for the next handoff, but only `even_if_marked` starts a sale that can't be changed.
 pub type Request = usual | even_if_marked
 
-// A handoff that's under way. Nothing has changed hands until all of its work is done.
-pub data Handing { seat: Seat, handoff: Handoff, work: Int, done: Int = 0 }
+// A handoff that's under way. Nothing has changed hands until all of its work is done. `was_marked`
+// is whether the sale was marked as she began it.
+pub data Handing { seat: Seat, handoff: Handoff, was_marked: Bool, work: Int, done: Int = 0 }
 
 // The work that she does in a tick beside a bus that's standing.
 const full_effort = 100
@@ -32,15 +34,15 @@ const full_effort = 100
 // A handoff takes twice as long beside a bus that's rolling at this speed.
 const awkward_speed = 20
 
-// `pieces` is how many there are in the sale's change.
-pub fn Handing.new(seat: Seat, handoff: Handoff, pieces: Int) -> Handing {
+// `change` is the sale's change, or none if it's marked.
+pub fn Handing.new(seat: Seat, handoff: Handoff, change: Cash?) -> Handing {
   ticks = match handoff {
     :bag => 14
     :bill => 12
-    :change => 6 + 7 * pieces
+    :change => 6 + 7 * (change else Cash {}).size()
   }
 
-  Handing { seat, handoff, work: ticks * full_effort }
+  Handing { seat, handoff, was_marked: change is none, work: ticks * full_effort }
 }
 
 pub fn Handing.work_beside(edit self, bus_speed: Int) {
@@ -60,6 +62,11 @@ pub fn Seller.new() -> Seller { Seller {} }
 
 pub fn Seller.chosen_seat(self) -> Seat? {
   if @goal is some(:window(seat)) { seat } else { none }
+}
+
+// Whether she's passing up a bag for a sale that was marked.
+pub spec fn Seller.is_selling_on_credit(self) -> Bool {
+  @handing is some(handing) and handing.handoff == :bag and handing.was_marked
 }
 
 pub fn Seller.choose(edit self, goal: Goal?) {
