@@ -4,8 +4,9 @@ import ./cash { Cash }
 import ./passengers { Passengers }
 import ./routes { Seat }
 import ./seller { Direction, Handing, Request, Seller }
-import ./till { Handoff, Order, Till }
+import ./till { Handoff, Order, Till, has_same_other_tabs, is_one_handoff }
 import ./traffic { Traffic }
+import ./units { cell }
 
 const morning_pouch = Cash { counts: [4, 5, 2, 1, 0, 0] }
 
@@ -102,9 +103,10 @@ pub fn Day.ask(edit self, request: Request) {
   @seller.requests.push_back(request)
 }
 
-// Whether this seat's bus is on the road, and she's beside its window.
+// Whether this seat's bus is on the road, and she's within three cells of its window.
 spec fn Day.is_at(self, seat: Seat) -> Bool {
-  @traffic.bus(seat.route) is some(bus) and @seller.can_reach(bus.position(seat))
+  @traffic.bus(seat.route) is some(bus)
+    and -3 * cell <= bus.position(seat) - @seller.position <= 3 * cell
 }
 
 pub fn Day.tick(edit self) {
@@ -112,6 +114,19 @@ pub fn Day.tick(edit self) {
   claim every seat: Seat {
     @till.tabs.get(seat) == (old @till).tabs.get(seat) or @is_at(seat)
   }
+
+  // Nor does any money move, except in a handoff that changes the book.
+  claim identical(@till, old @till)
+    or (old @seller).handing is some(handing)
+      and @till.tabs.get(handing.seat) != (old @till).tabs.get(handing.seat)
+      and has_same_other_tabs(old @till, @till, handing.seat)
+
+  // A sale goes bag, bill, change, one handoff at a time.
+  claim every seat: Seat {
+    @till.tabs.get(seat) == (old @till).tabs.get(seat) or is_one_handoff(old @till, @till, seat)
+  }
+
+  claim @till.float == (old @till).float
 
   // A debt stays as it is until she hands over that much.
   claim every seat, tab in (old @till).tabs {

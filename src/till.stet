@@ -82,6 +82,23 @@ pub spec fn has_same_other_tabs(before: Till, after: Till, seat: Seat) -> Bool {
   }
 }
 
+// Whether this passenger's exchange has moved on by just its next handoff. The takings grow only
+// with the bill, and only exact money skips the change.
+pub spec fn is_one_handoff(before: Till, after: Till, seat: Seat) -> Bool {
+  earned = after.takings - before.takings
+  match (before.tabs.get(seat), after.tabs.get(seat)) {
+    (none, none) => false
+    (none, some(tab)) => not tab.is_paid and earned == 0
+    (some(tab), later) if not tab.is_paid => earned == tab.order.bags * bag_price
+      and if tab.order.payment.value() == earned {
+        later is none
+      } else {
+        later is some(paid) and paid.is_paid and paid.order == tab.order
+      }
+    (some(_), later) => later is none and earned == 0
+  }
+}
+
 pub fn Till.pass_bag(edit self, seat: Seat, order: Order) {
   // A new sale never writes over an unfinished one.
   proved require not @tabs.has(seat)
@@ -102,7 +119,7 @@ pub fn Till.pass_bag(edit self, seat: Seat, order: Order) {
 
 // Exact money finishes the exchange.
 pub fn Till.take_bill(edit self, seat: Seat) {
-  require @tabs.get(seat) is some(unpaid) and not unpaid.is_paid
+  proved require @tabs.get(seat) is some(unpaid) and not unpaid.is_paid
 
   claim if (old @tabs).get(seat) is some(tab) {
     @takings == old @takings + tab.order.cost()
@@ -131,7 +148,7 @@ pub fn Till.take_bill(edit self, seat: Seat) {
 // Returns the pieces that were handed over, or none if the change can't be made. It's worked out
 // again here, since the pouch may have gained better pieces than those that were set aside.
 pub fn Till.give_change(edit self, seat: Seat) -> Cash? {
-  require @tabs.get(seat) is some(paid) and paid.is_paid
+  proved require @tabs.get(seat) is some(paid) and paid.is_paid
 
   claim if (old @tabs).get(seat) is some(tab) { result == (old self).change_for(seat, tab.order) }
   claim if (old self).is_covered(seat) { result is not none }
