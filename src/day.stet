@@ -5,7 +5,7 @@ import ./passengers { Passengers }
 import ./routes { Seat }
 import ./seller { Direction, Handing, Request, Seller }
 import ./till { Handoff, Order, Till, has_same_other_tabs, is_one_handoff }
-import ./traffic { Traffic }
+import ./traffic { Traffic, is_next_tick }
 import ./units { cell }
 
 const morning_pouch = Cash { counts: [4, 5, 2, 1, 0, 0] }
@@ -51,6 +51,12 @@ pub fn Day.is_over(self) -> Bool { @traffic.light is :dusk }
 pub data Call { seat: Seat, position: Int, speed: Int, order: Order, handoff: Handoff }
 
 pub fn Day.call_at(self, seat: Seat) -> Call? {
+  // Whoever is in the book calls for her whenever their bus is on the road.
+  claim if @till.tabs.get(seat) is some(tab)
+      and @traffic.buses.any(other => other.route == seat.route) {
+    result is some(call) and call.seat == seat and call.order == tab.order and call.handoff != :bag
+  }
+
   bus = try @traffic.bus(seat.route)
   order = try (@till.tabs.get(seat)?.order else @passengers.order_at(seat))
   Call {
@@ -127,6 +133,7 @@ pub fn Day.tick(edit self) {
   }
 
   claim @till.float == (old @till).float
+  claim is_next_tick(old @traffic, @traffic)
 
   // A debt stays as it is until she hands over that much.
   claim every seat, tab in (old @till).tabs {

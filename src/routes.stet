@@ -30,3 +30,8 @@ pub fn Seat.setback(self) -> Int { cab_length + @window * window_spacing + windo
 
 // Each bus is caught by every second red light. They're numbered from 1.
 pub fn Route.stops_at(self, light_number: Int) -> Bool { (light_number + Int(self)) % 2 == 1 }
+
+pub proof fn returns_two_lights_later(route: Route, light_number: Size) {
+  claim route.stops_at(light_number + 2) == route.stops_at(light_number)
+  claim route.stops_at(light_number + 1) != route.stops_at(light_number)
+}

@@ -34,18 +34,54 @@ pub type Traffic {
   pub readonly light: Light,
   pub readonly buses: List<Bus>,  // The first is the nearest to the light.
 }
+  claim 1 <= @light_number <= 6
 
-pub fn Traffic.new(edit rng: Rng) -> Traffic { red_light(1, edit rng) }
+  // No bus crosses the line in a red.
+  claim if @light is :red(_) {
+    every bus in @buses { bus.front <= stop_line }
+  }
+
+  // Every bus that's due at a red is there for all of it.
+  claim if @light is :red(_) {
+    every route: Route {
+      if route.stops_at(@light_number) {
+        any bus in @buses { bus.route == route }
+      }
+    }
+  }
+
+pub fn Traffic.new(edit rng: Rng) -> Traffic {
+  claim result.light_number == 1 and result.light == :red(40 * second)
+
+  red_light(1, edit rng)
+}
 
 // The buses roll in from off the road, in a new order, and halt with room to creep into.
 fn red_light(light_number: Int, edit rng: Rng) -> Traffic {
+  proved require 1 <= light_number <= lights_in_a_day
+
   var routes = Route.all.filter(route => route.stops_at(light_number))
+  prove every route: Route { Route.all.has(route) }
+  prove every route: Route {
+    if route.stops_at(light_number) { routes.has(route) }
+  }
+
   rng.shuffle(edit routes)
+  prove every route: Route {
+    if route.stops_at(light_number) { routes.has(route) }
+  }
 
   var buses = List<Bus>(), halt = stop_line - rng.between(22, 28) * cell
-  for route in routes {
+  for place, route in routes {
+    // There's a bus for each route so far.
+    invariant buses.size == place and every at in 0..place { buses[at].route == routes[at] }
+
     buses.push(Bus { route, front: halt - stop_line, motion: :arriving(halt) })
     halt -= route.length() + rng.between(7, 12) * cell
+  }
+
+  prove every route in routes {
+    any bus in buses { bus.route == route }
   }
 
   Traffic { light_number, light: :red(red_ticks), buses }
@@ -65,11 +101,35 @@ pub fn Traffic.seats_at_curb(self) -> List<Seat> {
 
 // The number of the next light that this bus will stop at, if there's one today.
 pub fn Traffic.next_visit(self, route: Route) -> Int? {
+  claim if result is some(visit) { @light_number < visit <= 6 and route.stops_at(visit) }
+  claim every later in @light_number + 1..7 {
+    if route.stops_at(later) { result is some(visit) and visit <= later }
+  }
+
   next = @light_number + (if route.stops_at(@light_number) { 2 } else { 1 })
   if next <= lights_in_a_day { next } else { none }
 }
 
+// A red counts down from forty seconds, a tick at a time. No light is skipped, and dusk comes only
+// after the sixth green.
+pub spec fn is_next_tick(before: Traffic, after: Traffic) -> Bool {
+  if after.light_number != before.light_number {
+    return before.light is :green
+      and after.light_number == before.light_number + 1
+      and after.light == :red(40 * second)
+  }
+
+  match before.light {
+    :red(ticks_left) if ticks_left > 1 => after.light is :red(left) and left == ticks_left - 1
+    :red(_) => after.light is :green
+    :green => after.light is :green or after.light is :dusk and before.light_number == 6
+    :dusk => after.light is :dusk
+  }
+}
+
 pub fn Traffic.tick(edit self, edit rng: Rng) {
+  claim is_next_tick(old self, self)
+
   @move_buses(edit rng)
   match @light {
     :red(ticks_left) if ticks_left > 1 => @light = :red(ticks_left - 1)
