@@ -114,6 +114,32 @@ test "a handoff is slower beside a bus that's rolling" {
   expect standing.done == 2 * rolling.done
 }
 
+test "a bill takes longer to collect once the bus is pulling away" {
+  var day = Day.new(1)
+  _ = day.go_to(call => call.order.change_due() == 2)
+  _ = day.hand_over()
+  var standing = copy day
+  while standing.chosen_call()?.speed != 0 { standing.tick() }
+  while day.traffic.light is :red(_) or day.chosen_call()?.speed == 0 { day.tick() }
+  expect day.hand_over() > standing.hand_over() and day.till.takings > 0
+}
+
+test "with nobody chosen, space serves a caller who's within reach" {
+  var day = Day.new(1)
+  call = day.go_to(call => call.order.change_due() == 2)
+  day.seller.choose(none)
+  expect day.hand_over() > 0 and day.till.tabs.keys() == [call.seat]
+}
+
+test "a refusal drops the presses behind it, so a hasty o doesn't start the sale" {
+  var day = Day { ..Day.new(1), till: Till.new(Cash {}) }
+  _ = day.go_to(call => call.order.change_due() > 0)
+  day.ask(:usual)
+  day.ask(:even_if_marked)
+  day.wait(3 * second)
+  expect day.till.tabs.is_empty()
+}
+
 test "a bus that outruns her leaves the exchange unfinished" {
   var day = Day.new(1)
   call = day.go_to(call => call.order.change_due() == 2)
@@ -212,4 +238,22 @@ test "so will one whose change she kept until their bus came back" {
   expect day.regulars == 0
   _ = day.hand_over()
   expect day.regulars == 1
+}
+
+test "so will one who paid exactly" {
+  var day = Day.new(1)
+  call = day.go_to(call => call.order.change_due() == 0)
+  expect day.hand_over() > 0 and day.regulars == 0
+  expect day.hand_over() > 0 and day.regulars == 1 and day.news == :sold(call.order, Cash {}, true)
+}
+
+test "one who waited, and then rode off without paying, isn't won over by paying later" {
+  var day = Day.new(1)
+  seat = day.go_to(call => call.order.change_due() == 2).seat
+  day.wait(8 * second)
+  _ = day.hand_over()
+  while day.traffic.light_number < 2 { day.tick() }
+  _ = day.go_to(call => call.seat == seat)
+  expect day.hand_over() > 0 and day.hand_over() > 0
+  expect day.till.tabs.is_empty() and day.regulars == 0
 }
