@@ -1,7 +1,7 @@
 // Reads the money off the screen through whole days, and compares it with the till.
 import random
 import ./cash { Cash }
-import ./day { Day }
+import ./day { Call, Day }
 import ./game { Game }
 import ./routes { Seat }
 import ./till { Tab }
@@ -46,6 +46,16 @@ fn book_on(lines: [Text]) -> List<Text> {
     .sorted()
 }
 
+fn expected_sale(call: Call) -> Text {
+  (name, payment, cost) = (call.order.name, call.order.payment, 3 * call.order.bags)
+  bags = call.order.bags.with_noun("bag", "bags")
+  match call.handoff {
+    :bag => "Sale {name} wants {bags} for ₵{cost}, and holds up {payment.text()}."
+    :bill => "Sale {name} has {bags} for ₵{cost}. Take the {payment.text()}."
+    :change => "Sale {name} has paid, and is waiting for ₵{payment.value() - cost} in change."
+  }
+}
+
 fn expected_change(change: Cash) -> Text {
   pieces = change.pieces().map(piece => piece.text())
   if pieces.size <= 10 { return pieces.join("") }
@@ -63,6 +73,13 @@ fn check_roadside(lines: [Text], today: Day) {
 
   expect book_on(lines) == expected_book(today)
   expect lines.has("Book Nothing is owed.") == today.till.tabs.is_empty()
+
+  if today.current_call() is some(call) { expect lines.has(expected_sale(call)) }
+  if today.news is some(:sold(order, _, _)) {
+    due = order.payment.value() - 3 * order.bags
+    how = if due == 0 { "paid exactly" } else { "has ₵{due} in change" }
+    expect lines.any(line => line.starts_with("{order.name} {how}"))
+  }
 
   if today.current_call() is some(call) and call.order.change_due() > 0 {
     if today.till.change_for(call.seat, call.order) is some(change) {

@@ -2,6 +2,7 @@ import random
 import ./day { Call }
 import ./game { Game }
 import ./look
+import ./units { cell }
 
 test "the screen shows the light and the pouch" {
   var game = Game.new()
@@ -15,6 +16,19 @@ test "buses roll in as the light counts down" {
   expect not game.screen().contains(sign)
   game.wait(5 * second)
   expect game.screen().contains(sign) and game.screen().contains("RED 35s")
+}
+
+test "a red lasts forty seconds on the clock, and the countdown shows each of them" {
+  var game = Game.new()
+  for seconds_left in reverse 1..=40 {
+    // A timer fires at most once in a step, so longer steps would hide a clock that runs fast.
+    for _ in 0..100 {
+      expect game.screen().contains("RED {"{seconds_left}".pad_start(2)}s ")
+      game.session.advance(10ms)
+    }
+  }
+
+  expect game.screen().contains("Light 1 of 6   GREEN!")
 }
 
 // Waits for a call of this kind, and jogs to it.
@@ -93,6 +107,30 @@ test "either key starts a sale that isn't marked, and sets its change aside" {
   expect game.screen().contains("here now · ₵{order.change_due()} set aside")
 }
 
+test "the screen shows the sale in her hands, though she has chosen to go elsewhere" {
+  var game = Game.new()
+  order = game.go_to_first_caller().order
+  while game.app.day.calls().size < 2 { game.wait(1) }
+  game.press(" ")
+  game.wait(1)
+  game.press(if game.app.day.calls()[0].order == order { "\x1b[D" } else { "\x1b[C" })
+  expect game.app.day.chosen_call()?.order != order
+  expect game.screen().contains("Sale   {order.name} wants")
+}
+
+test "a caller shows a heart for just the eight seconds in which they can be won over" {
+  var game = Game.new()
+  while game.app.day.calls().is_empty() { game.wait(1) }
+  seat = game.app.day.calls()[0].seat
+  game.session.resize((260, 24))  // The whole road fits, at a cell to a column.
+  for waited in 0..16 * second {
+    window = game.app.day.traffic.position(seat) else panic("the bus left in a red")
+    patience_bar = game.screen().lines()[6].char_list()[window / cell - 3..]
+    expect (patience_bar[0] == '♥') == (waited < 8 * second)
+    game.wait(1)
+  }
+}
+
 test "the book says who is owed, and when their bus is back" {
   var game = Game.new()
   expect game.screen().contains("Book   Nothing is owed.")
@@ -143,6 +181,23 @@ test "a day can be played again, and a stray space doesn't close the report" {
   expect game.screen().contains("₵0 for 0 bags") and game.screen().contains("Everyone is square")
   game.press("r")
   expect game.screen().contains("Light 1 of 6   RED 40s") and game.app.day_number == 1
+}
+
+// The screen a few seconds into a day, once there are buses and callers on it.
+fn Game.early_screen(edit self) -> Text {
+  @wait(10 * second)
+  @screen()
+}
+
+test "r plays the very same day, and n plays another" {
+  var game = Game.new(123_456)  // No random day has this number.
+  first = game.early_screen()
+  game.skip_to_dusk()
+  key = each("r", "n")
+  game.press(key)
+  expect game.screen().contains("Light 1 of 6   RED 40s")
+  expect (game.app.day_number == 123_456) == (key == "r")
+  expect (game.early_screen() == first) == (key == "r")
 }
 
 test "no time passes while the game is paused, or the guide is up" {
@@ -208,6 +263,9 @@ test "a book that's too long for the street can be read in full while paused, an
   game.run_up_debts(6)
   tabs = game.app.day.till.tabs.values()
   expect tabs.size > 20 and game.screen().contains("and {tabs.size - 2} more")
+
+  // The two that fit are people who are on the road now.
+  expect game.screen().count("bus, here now") == 2
 
   if each(false, true) { game.skip_to_dusk() } else { game.press("p") }
   var seen = game.screen()
