@@ -21,21 +21,37 @@ It needs a terminal of at least 80 by 24.
 | q | Quit. |
 
 ## What's proved
-- Change is exact, and made of pieces that you really have. No other choice from the pouch and that
-  passenger's set-aside change takes fewer pieces, and if there's any way to make it, it's found.
-- If a sale can be changed as its bag goes up, that change is set aside. No other sale can spend it,
-  and handing it over can't come up short.
-- No money appears or vanishes. What you hold is always your float, your takings and what you owe.
-- A debt stays in the book, unchanged, until that much money leaves your hands. No entry in the book
-  changes unless its bus is on the road and you're within reach of its window.
+These follow the six rules in NOTES.md. The proofs cover the game's state, and stop at the keyboard,
+the clock and the screen.
+
+1. Change is exact, and made of pieces that you really have. No other choice from the pouch and that
+   passenger's set-aside change takes fewer pieces, and if there's any way to make it, it's found.
+2. A sale is marked just when its change can't be made. The usual request never starts a marked sale,
+   and isn't refused for one that's unmarked. If a sale is unmarked as you begin to pass up its bag,
+   its change is set aside when the bag arrives, and stays there whoever else you serve. Once you've
+   begun counting out change, the pouch can't come up short. Which key makes which request, and the
+   drawing of the ✗, are only tested.
+3. A debt stays in the book, unchanged, until that much money leaves your hands. Each bus is on the
+   road for the whole of every second red, and whoever is in the book has a call open while their bus
+   is there. That the call is shown, and that you can get to its window, are only tested.
+4. No money appears or vanishes. What you hold is always your float, your takings and what you owe.
+   Taking a bill adds just the pieces that were held up.
+5. A sale goes bag, bill, change, and only exact money skips the change. No money moves and nothing in
+   the book changes unless that bus is on the road and you're within three cells of its window.
+6. A red counts down from forty seconds' worth of ticks, no bus crosses the line in one, and no light
+   is skipped. That the ticks keep time with the clock is only tested.
 
 ## What's only tested
-- That space refuses a marked sale, and that the handoffs come in order.
-- That a bus comes back when the book says, with the same passenger calling from the same window.
-- The light and the traffic, who will look for you tomorrow, and that coins run short.
-- All that's drawn, including the marks and the report.
+- The keys, and that a press counts only for the caller it was meant for.
+- What's drawn. Through whole days, the marks are compared with a separate search for change, and the
+  pouch, the takings, the book and the report with the till. Colors and scenery aren't checked.
+- That a handoff finishes and how long it takes, that a green ends, and how the buses creep.
+- Who calls and gives up, who will look for you tomorrow, and that coins run short.
+- That the game doesn't crash. Overflow, indexes and that a payment covers its order are checked at
+  run time, where the compiler hasn't ruled them out.
 
 src/whole_days.tests plays whole days, and checks the money and the book at every tick.
+src/marks.tests and src/figures.tests play them on the screen.
 
 ## Where things are
 - **Money:** cash, change and till, in src/.
