@@ -86,6 +86,22 @@ test "space doesn't start a marked sale, however often it's pressed" {
   expect game.screen().contains("Book   Nothing is owed.") and game.app.day.till.takings == 0
 }
 
+test "the offer to sell anyway ends when that caller gives up, or she chooses another" {
+  var game = Game.new(day_of_a_fifty)
+  call = game.go_to_marked_caller()
+  game.press(" ")
+  game.wait(1)
+  expect game.screen().contains("No change for {call.order.name}. Press o")
+  if each(false, true) {
+    game.wait(16 * second)
+  } else {
+    game.press(if game.app.day.calls()[0].seat == call.seat { "\x1b[D" } else { "\x1b[C" })
+  }
+
+  expect not game.screen().contains("Sale   {call.order.name} ")
+  expect not game.screen().contains("Press o")
+}
+
 test "o starts a marked sale, and she then owes the change" {
   var game = Game.new(day_of_a_fifty)
   order = game.go_to_marked_caller().order
