@@ -109,3 +109,34 @@ test "a call is marked on the map, in its bubble and below the street just if it
   // It saw each handoff, both marked and not.
   expect checked.size == 6
 }
+
+// Returns the handoff that the screen says is held up for want of change, if it says so.
+fn check_advice(screen: Str, today: Day) -> Handoff? {
+  advice = try screen.lines().first_where(line => line.contains("No change for"))
+
+  // This is who would get the next press.
+  var pressed = copy today
+  pressed.ask(:even_if_marked)
+  call = pressed.chosen_call() else panic("nobody would get the press, but it says: {advice}")
+
+  expect advice.trim().starts_with("No change for {call.order.name}")
+  expect not can_change(today, call)
+  expect advice.contains("Press o") == (call.handoff == :bag)
+  call.handoff
+}
+
+test "advice about missing change is always true of the caller who would get the next press" {
+  keys = ["\x1b[C", "\x1b[D", " ", "   ", "o", "o  "]
+  var rng = random.new(each(0..3)), checked = Set<Handoff>()
+  var game = Game.new(rng.below(1000))
+  while not game.app.day.is_over() {
+    if check_advice(game.screen(), game.app.day) is some(handoff) { checked.add(handoff) }
+    if rng.below(2) == 0 {
+      game.press(keys[rng.below(keys.size)])
+    } else {
+      for _ in 0..rng.below(60) { game.app.day.tick() }
+    }
+  }
+
+  expect checked == Set.of([Handoff.bag, Handoff.change])
+}
