@@ -31,6 +31,8 @@
 - Counting change takes longer for each piece, and any handoff is slower the faster the bus rolls.
 - Each press of space is one handoff, even while she's jogging or busy. An arrow that sends her
   elsewhere drops those that haven't begun, but she finishes the one in her hands.
+- A refusal for want of change drops the presses behind it, even an `o`. Its message shows only while
+  that caller is the one she has chosen.
 - She keeps pace with the window that she chose. If the bus outruns her, a half-made handoff hasn't
   happened. Change is handed over whole or not at all.
 - There are eight buses, four at each light, and each returns at every second light. A green lasts

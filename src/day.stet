@@ -23,7 +23,7 @@ pub type Day {
   pub readonly seller: Seller = Seller.new(),
   pub readonly till: Till,
   pub readonly regulars: Size = 0,  // The customers who will look for her tomorrow.
-  pub readonly news: News? = none,
+  latest_news: News? = none,
 }
   // Nothing about a sale changes while she's in the middle of one of its handoffs.
   claim if @seller.handing is some(handing) { is_as_begun(handing, @till, @passengers) }
@@ -79,6 +79,17 @@ pub fn Day.chosen_call(self) -> Call? { @call_at(try @seller.chosen_seat()) }
 // The call that her hands are busy with, or else the one that she has chosen.
 pub fn Day.current_call(self) -> Call? {
   if @seller.handing is some(handing) { @call_at(handing.seat) } else { @chosen_call() }
+}
+
+// A refusal says what to do next, so it's news only while its caller would get the next press.
+pub fn Day.news(self) -> News? {
+  some(:no_change(order, handoff)) = @latest_news else return @latest_news
+  call = try @chosen_call()
+  if call.order == order and call.handoff == handoff and @is_marked(call) {
+    @latest_news
+  } else {
+    none
+  }
 }
 
 // Sends her to the next caller that way, beyond the one that she has chosen. If there's none, she
@@ -194,12 +205,12 @@ fn Day.begin_handoff(edit self) {
   request = @seller.requests.pop_front() else return
   change = @till.change_for(call.seat, call.order)
   if change is none and not can_do_without_change(call.handoff, request) {
-    @news = :no_change(call.order, call.handoff)
+    @latest_news = :no_change(call.order, call.handoff)
     @seller.requests.clear()
     return
   }
 
-  @news = none
+  @latest_news = none
   @seller.handing = Handing.new(call.seat, call.handoff, change)
 }
 
@@ -219,7 +230,7 @@ fn Day.continue_handoff(edit self, take handing: Handing) {
     handing.work_beside(call.speed)
     if handing.done < handing.work { @seller.handing = handing } else { @finish_handoff(call) }
   } else {
-    @news = :outrun(handing.handoff)
+    @latest_news = :outrun(handing.handoff)
   }
 }
 
@@ -250,5 +261,5 @@ fn Day.finish_handoff(edit self, call: Call) {
 fn Day.finish_sale(edit self, call: Call, change: Cash) {
   is_won_over = @passengers.is_won_over(call.seat)
   if is_won_over { @regulars += 1 }
-  @news = :sold(call.order, change, is_won_over)
+  @latest_news = :sold(call.order, change, is_won_over)
 }

@@ -74,7 +74,7 @@ test "a sale takes three handoffs" {
   }
 
   expect day.call_at(call.seat) is none and day.till.takings == call.order.cost()
-  expect day.news == :sold(call.order, Cash.of([:two]), true)
+  expect day.news() == :sold(call.order, Cash.of([:two]), true)
 }
 
 test "a marked sale is refused" {
@@ -83,7 +83,7 @@ test "a marked sale is refused" {
   expect day.is_marked(call)
   expect day.hand_over() == 0
     and day.till.tabs.is_empty()
-    and day.news == :no_change(call.order, :bag)
+    and day.news() == :no_change(call.order, :bag)
 }
 
 test "each press is one handoff, however early it comes" {
@@ -147,14 +147,14 @@ test "a bus that outruns her leaves the exchange unfinished" {
   _ = day.hand_over()
   while day.chosen_call() is some(chased) and chased.speed < seller.jog_speed { day.tick() }
   _ = day.hand_over()
-  expect day.news == :outrun(:change) and day.till.tabs[call.seat].debt() == 2
+  expect day.news() == :outrun(:change) and day.till.tabs[call.seat].debt() == 2
 }
 
 test "a marked sale can be made anyway, and paid off when coins come in" {
   var day = Day { ..Day.new(1), till: Till.new(Cash {}) }
   call = day.go_to(call => call.order.change_due() == 2)
   expect day.hand_over(:even_if_marked) > 0 and day.hand_over() > 0
-  expect day.hand_over(:even_if_marked) == 0 and day.news == :no_change(call.order, :change)
+  expect day.hand_over(:even_if_marked) == 0 and day.news() == :no_change(call.order, :change)
   expect day.till.tabs[call.seat].debt() == 2
 
   _ = day.go_to(other => other.order.payment == Cash.of([:two, :one]))
@@ -244,7 +244,9 @@ test "so will one who paid exactly" {
   var day = Day.new(1)
   call = day.go_to(call => call.order.change_due() == 0)
   expect day.hand_over() > 0 and day.regulars == 0
-  expect day.hand_over() > 0 and day.regulars == 1 and day.news == :sold(call.order, Cash {}, true)
+  expect day.hand_over() > 0
+    and day.regulars == 1
+    and day.news() == :sold(call.order, Cash {}, true)
 }
 
 test "one who waited, and then rode off without paying, isn't won over by paying later" {

@@ -75,7 +75,7 @@ fn check_roadside(lines: [Text], today: Day) {
   expect lines.has("Book Nothing is owed.") == today.till.tabs.is_empty()
 
   if today.current_call() is some(call) { expect lines.has(expected_sale(call)) }
-  if today.news is some(:sold(order, _, _)) {
+  if today.news() is some(:sold(order, _, _)) {
     due = order.payment.value() - 3 * order.bags
     how = if due == 0 { "paid exactly" } else { "has ₵{due} in change" }
     expect lines.any(line => line.starts_with("{order.name} {how}"))

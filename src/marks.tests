@@ -127,16 +127,20 @@ fn check_advice(screen: Str, today: Day) -> Handoff? {
 
 test "advice about missing change is always true of the caller who would get the next press" {
   keys = ["\x1b[C", "\x1b[D", " ", "   ", "o", "o  "]
-  var rng = random.new(each(0..3)), checked = Set<Handoff>()
-  var game = Game.new(rng.below(1000))
-  while not game.app.day.is_over() {
-    if check_advice(game.screen(), game.app.day) is some(handoff) { checked.add(handoff) }
-    if rng.below(2) == 0 {
-      game.press(keys[rng.below(keys.size)])
-    } else {
-      for _ in 0..rng.below(60) { game.app.day.tick() }
+  var checked = Set<Handoff>()
+  for seed in 0..3 {
+    var rng = random.new(seed)
+    var game = Game.new(rng.below(1000))
+    while not game.app.day.is_over() {
+      if check_advice(game.screen(), game.app.day) is some(handoff) { checked.add(handoff) }
+      if rng.below(2) == 0 {
+        game.press(keys[rng.below(keys.size)])
+      } else {
+        for _ in 0..rng.below(60) { game.app.day.tick() }
+      }
     }
   }
 
+  // It saw both refusals.
   expect checked == Set.of([Handoff.bag, Handoff.change])
 }

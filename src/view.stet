@@ -66,7 +66,7 @@ fn roadside(edit today: Day, edit page: Page) {
   panels.header(today)
   ui.canvas(height: :fixed(street.rows), (edit frame) => street.draw(edit frame, today))
   panels.exchange(today)
-  panels.news(today.news)
+  panels.news(today.news())
   panels.pouch(today.till.pouch)
   book.summary(today)
   key_help("← → jog   space hand over   o sell and owe   p pause   ? help")
