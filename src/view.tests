@@ -2,6 +2,7 @@ import random
 import ./day { Call }
 import ./game { Game }
 import ./look
+import ./traffic { road_end, stop_line }
 import ./units { cell }
 
 test "the screen shows the light and the pouch" {
@@ -60,6 +61,30 @@ test "an arrow takes her to a caller, whose order is over their window" {
   order = game.go_to_first_caller().order
   expect game.screen().contains(order.name)
   expect game.screen().contains("has ₵{order.payment.value()}") and game.screen().contains("▲")
+}
+
+// Sends her after the first caller in the queue, as the light turns green.
+fn Game.follow_first_caller(edit self) {
+  while @app.day.traffic.light is :red(_) { @app.day.tick() }
+  @press("\x1b[C".repeat(@app.day.calls().size))
+}
+
+test "when a bus has crossed the junction, one arrow turns her back to the next bus" {
+  var game = Game.new(28)  // Two callers on the first bus are still waving as it crosses.
+  game.follow_first_caller()
+  while game.app.day.calls()[1].position <= stop_line { game.wait(1) }
+  turned_at = game.app.day.seller.position
+  expect game.app.day.calls()[2].position < turned_at - 3 * cell
+  game.press("\x1b[D")
+  game.wait(1)
+  expect game.app.day.seller.position < turned_at
+}
+
+test "she isn't pointed to a caller who has left the map" {
+  var game = Game.new()
+  game.follow_first_caller()
+  while game.app.day.calls()[0].position < road_end { game.wait(1) }
+  expect game.app.day.calls().size == 1 and not game.screen().contains("calling →")
 }
 
 test "the screen follows a sale through its handoffs" {
