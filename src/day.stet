@@ -5,7 +5,7 @@ import ./passengers { Passengers }
 import ./routes { Seat }
 import ./seller { Direction, Handing, Request, Seller }
 import ./till { Handoff, Order, Till, has_same_other_tabs, is_one_handoff }
-import ./traffic { Traffic, is_next_tick }
+import ./traffic { Traffic, is_next_tick, stop_line }
 import ./units { cell }
 
 const morning_pouch = Cash { counts: [4, 5, 2, 1, 0, 0] }
@@ -97,6 +97,11 @@ pub fn Day.news(self) -> News? {
 pub fn Day.head(edit self, direction: Direction) {
   claim identical(@till, old @till) and @seller.handing == (old @seller).handing
   claim @seller.requests.is_empty() or @seller.requests == (old @seller).requests
+
+  // She's never sent after a window that has crossed the line.
+  claim if @seller.chosen_seat() is some(seat) and (old @seller).chosen_seat() != seat {
+    @traffic.position(seat) is some(position) and position <= stop_line
+  }
 
   from = @chosen_call()?.position else @seller.position
   beyond = @calls().filter(call => (call.position - from) * direction.sign > 0)

@@ -3,7 +3,7 @@ import random
 import ./day { Call, Day }
 import ./game { Game }
 import ./till { Handoff }
-import ./traffic { road_end }
+import ./traffic { road_end, stop_line }
 import ./units { cell }
 
 fn change_due(call: Call) -> Int { call.order.payment.value() - 3 * call.order.bags }
@@ -143,4 +143,32 @@ test "advice about missing change is always true of the caller who would get the
 
   // It saw both refusals.
   expect checked == Set.of([Handoff.bag, Handoff.change])
+}
+
+// Returns how many callers are off the screen to her left, and to her right.
+fn check_pointers(screen: Str, columns: Int, today: Day) -> (Int, Int) {
+  body = screen.lines()[body_row]
+  her_column = body.char_list().find('█') else panic("she isn't on the screen")
+  places = today.calls()
+    .filter(call => call.position <= stop_line)
+    .map(call => her_column + call.position / cell - today.seller.position / cell)
+  (behind, ahead) = (places.count(place => place < 0), places.count(place => place >= columns))
+  expect if behind > 0 { body.contains("← {behind} calling") } else { not body.contains("←") }
+  expect if ahead > 0 { body.contains(" {ahead} calling →") } else { not body.contains("→") }
+  (behind, ahead)
+}
+
+test "the edges of the screen count the callers beyond them who haven't crossed the line" {
+  columns = each(80, 133)
+  keys = ["\x1b[C", "\x1b[D", "  "]
+  var rng = random.new(columns), counts = List<(Int, Int)>()
+  var game = Game.new(rng.below(1000))
+  game.session.resize((columns, 24))
+  while not game.app.day.is_over() {
+    game.press(keys[rng.below(keys.size)])
+    counts.push(check_pointers(game.screen(), columns, game.app.day))
+    for _ in 0..rng.below(30) { game.app.day.tick() }
+  }
+
+  expect counts.any(count => count.0 > 1) and counts.any(count => count.1 > 1)
 }
