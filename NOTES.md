@@ -35,6 +35,7 @@
   that caller is the one she has chosen.
 - She keeps pace with the window that she chose. If the bus outruns her, a half-made handoff hasn't
   happened. Change is handed over whole or not at all.
+- Once a window has crossed the line, the arrows skip it, and it isn't counted at the screen's edge.
 - There are eight buses, four at each light, and each returns at every second light. A green lasts
   until the road is clear.
 - A passenger who rides off with chips unpaid is in the book too, and pays when their bus returns.

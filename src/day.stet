@@ -3,7 +3,7 @@ import random { Rng }
 import ./cash { Cash }
 import ./passengers { Passengers }
 import ./routes { Seat }
-import ./seller { Direction, Handing, Request, Seller }
+import ./seller { Direction, Handing, Request, Seller, can_get_to }
 import ./till { Handoff, Order, Till, has_same_other_tabs, is_one_handoff }
 import ./traffic { Traffic, is_next_tick, stop_line }
 import ./units { cell }
@@ -71,6 +71,11 @@ pub fn Day.call_at(self, seat: Seat) -> Call? {
 // From the front of the queue to the back.
 pub fn Day.calls(self) -> List<Call> { @traffic.seats_at_curb().filter_map(seat => @call_at(seat)) }
 
+// The calls that she may still answer. Others go on waving as their bus crosses the junction.
+pub fn Day.answerable_calls(self) -> List<Call> {
+  @calls().filter(call => can_get_to(call.position))
+}
+
 pub fn Day.is_marked(self, call: Call) -> Bool { @till.change_for(call.seat, call.order) is none }
 
 // The call that she's at, or on her way to.
@@ -104,7 +109,7 @@ pub fn Day.head(edit self, direction: Direction) {
   }
 
   from = @chosen_call()?.position else @seller.position
-  beyond = @calls().filter(call => (call.position - from) * direction.sign > 0)
+  beyond = @answerable_calls().filter(call => (call.position - from) * direction.sign > 0)
   if beyond.min_by(call => call.position * direction.sign) is some(next) {
     @seller.choose(:window(next.seat))
   } else if @chosen_call() is none or @traffic.light is :green {

@@ -76,6 +76,9 @@ pub fn Seller.choose(edit self, goal: Goal?) {
 
 pub fn Seller.can_reach(self, position: Int) -> Bool { (position - @position).abs() <= reach }
 
+// A window that has crossed the junction is out of her reach for good.
+pub fn can_get_to(position: Int) -> Bool { position <= curb_end + reach }
+
 // She finishes a handoff before she leaves for her goal.
 fn Seller.destination(self, traffic: Traffic) -> Int {
   goal = if @handing is some(handing) { some(Goal.window(handing.seat)) } else { @goal }

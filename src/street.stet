@@ -174,7 +174,7 @@ fn bubble_lines(day: Day, call: Call) -> List<Text> {
 
 // Points to the callers who are off each side of the screen.
 fn draw_distant_calls(edit frame: Frame, camera: Camera, day: Day) {
-  columns = day.calls().map(call => camera.column(call.position))
+  columns = day.answerable_calls().map(call => camera.column(call.position))
   behind = columns.count(column => column < 0)
   ahead = columns.count(column => column >= frame.columns)
   if behind > 0 { frame.put(1, curb_row - 2, "← {behind} calling", strong) }
