@@ -1,0 +1,36 @@
+// Compares what the guide says with what happens in a day.
+import ./game { Game }
+import ./routes { Route }
+
+// The guide as it's shown, with one space between its words.
+fn guide_text() -> Text {
+  var game = Game.new()
+  game.press("?")
+  game.screen().words().list().join(" ")
+}
+
+test "the guide says that a customer is won by a sale, and not by standing at their window" {
+  var game = Game.new()
+  edit today = game.app.day
+  while today.calls().is_empty() { today.tick() }
+  today.head(if today.calls()[0].position > today.seller.position { :forward } else { :back })
+  for _ in 0..7 * second { today.tick() }
+  expect today.chosen_call()?.position == today.seller.position
+
+  for _ in 0..second { today.tick() }
+  for _ in 0..3 { today.ask(:usual) }
+  for _ in 0..5 * second { today.tick() }
+  expect today.till.takings > 0 and today.till.tabs.is_empty() and today.regulars == 0
+  expect guide_text().contains("♥ Start while this shows, and finish")
+}
+
+test "the guide warns of the lights after which a bus doesn't come back" {
+  var today = Game.new().app.day, last_seen = Map<Route, Int>()
+  while not today.is_over() {
+    for bus in today.traffic.buses { last_seen[bus.route] = today.traffic.light_number }
+    today.tick()
+  }
+
+  last_lights = Set.of(last_seen.values()).keys().sorted().map(number => "{number}").join(" or ")
+  expect guide_text().contains("A bus that leaves light {last_lights} won't be back today.")
+}
