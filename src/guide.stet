@@ -12,7 +12,8 @@ pub fn show() {
     ui.text(
       "Plantain chips, {cedis(bag_price)} a bag! The day has {lights_in_a_day} red lights of "
         + "{red_ticks / second} seconds each, and a sale takes three handoffs: bag, bill, change. "
-        + "Finish before the bus pulls away, or it goes in your book until that bus comes round again."
+        + "Finish before the bus pulls away, or it goes in your book until that bus comes round again. "
+        + "A bus that leaves light {lights_in_a_day - 1} or {lights_in_a_day} won't be back today."
     )
 
     ui.column(() => {
@@ -26,7 +27,7 @@ pub fn show() {
       legend("○ chg", strong, "You can change this, though it will cost you coins.")
       legend("✗", bad, "Your pouch can't make this change.")
       legend("!", urgent, "An exchange that you haven't finished.")
-      legend("♥", fond, "Get there while this shows, and they'll be back tomorrow.")
+      legend("♥", fond, "Start while this shows, and finish. They'll be back tomorrow.")
     })
 
     ui.text("Mind your (1) and (2) coins. A pouch of twenties can't change a five.")
