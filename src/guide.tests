@@ -34,3 +34,7 @@ test "the guide warns of the lights after which a bus doesn't come back" {
   last_lights = Set.of(last_seen.values()).keys().sorted().map(number => "{number}").join(" or ")
   expect guide_text().contains("A bus that leaves light {last_lights} won't be back today.")
 }
+
+test "the guide gives the price, the number of lights and the length of a red" {
+  expect guide_text().contains("₵3 a bag! The day has 6 red lights of 40 seconds each")
+}

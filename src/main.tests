@@ -46,6 +46,22 @@ test "a numbered day is played from the guide to dusk in under five minutes" {
   expect Stdout.out.contains("Dusk.") and Stdout.out.contains("4242")
 }
 
+// Plays to dusk without --day, and returns the day's number from the report.
+fn unnumbered_day() -> Int {
+  Stdin.after(1s, " ")
+  Stdin.after(5m, "q")
+  expect main() == 0
+  output = Stdout.out.utf8_lossy()
+  after_label = output.split_text("Day ").last() else panic("there's no report")
+  digits = after_label[..after_label.skip(0, ascii_set("0123456789"))]
+  digits.to_int() else panic("the report has no number")
+}
+
+test "without a number, each run is another day" {
+  run_as_written()
+  expect unnumbered_day() != unnumbered_day()
+}
+
 test "a day that isn't a number is refused" {
   Env.arguments = ["--day", "monday"]
   expect main() == 2

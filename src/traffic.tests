@@ -23,11 +23,11 @@ test "there are six reds of forty seconds, and no bus crosses the line in one" {
   }
 }
 
-test "buses never touch or roll backward" {
+test "buses keep two cells apart, and never roll backward" {
   for traffic in whole_day(each(0..20)) {
     for place, bus in traffic.buses {
       expect bus.speed >= 0
-      expect place == 0 or bus.front < traffic.buses[place - 1].tail()
+      expect place == 0 or bus.front <= traffic.buses[place - 1].tail() - 2 * cell
     }
   }
 }

@@ -172,6 +172,18 @@ test "a caller shows a heart for just the eight seconds in which they can be won
   }
 }
 
+test "a passenger's face shows whether she came quickly, late or not at all" {
+  (seconds, presses, face) = each((0, 3, "♥‿♥"), (8, 3, "^‿^"), (16, 0, "-_-"))
+  var game = Game.new()
+  seat = game.go_to_first_caller().seat
+  game.wait(seconds * second)
+  game.press(" ".repeat(presses))
+  game.wait(5 * second)
+  game.session.resize((260, 24))
+  window = (game.app.day.traffic.position(seat) else panic("the bus left in a red")) / cell
+  expect game.screen().lines()[8].char_list()[window - 1..window + 2] == face.char_list()
+}
+
 test "the book says who is owed, and when their bus is back" {
   var game = Game.new()
   expect game.screen().contains("Book   Nothing is owed.")
