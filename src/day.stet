@@ -4,7 +4,7 @@ import ./cash { Cash }
 import ./passengers { Passengers }
 import ./routes { Seat }
 import ./seller { Direction, Handing, Request, Seller, can_get_to }
-import ./till { Handoff, Order, Till, has_same_other_tabs, is_one_handoff }
+import ./till { Handoff, Order, Till, bag_price, has_same_other_tabs, is_one_handoff }
 import ./traffic { Traffic, is_next_tick, stop_line }
 import ./units { cell }
 
@@ -76,7 +76,15 @@ pub fn Day.answerable_calls(self) -> List<Call> {
   @calls().filter(call => can_get_to(call.position))
 }
 
-pub fn Day.is_marked(self, call: Call) -> Bool { @till.change_for(call.seat, call.order) is none }
+pub fn Day.is_marked(self, call: Call) -> Bool {
+  // A call is marked just if no choice of her pieces comes to its change.
+  claim result == every way: Cash {
+    not @till.within_reach(call.seat).holds(way)
+      or way.value() != call.order.payment.value() - call.order.bags * bag_price
+  }
+
+  @till.change_for(call.seat, call.order) is none
+}
 
 // The call that she's at, or on her way to.
 pub fn Day.chosen_call(self) -> Call? { @call_at(try @seller.chosen_seat()) }
@@ -183,6 +191,16 @@ pub fn Day.tick(edit self) {
   claim if @seller.is_selling_on_credit() {
     (old @seller).is_selling_on_credit() and @seller.handing?.seat == (old @seller).handing?.seat
       or (old @seller).requests.first() == :even_if_marked
+  }
+
+  // If her hands are free and she's at the window, an unmarked sale that was asked for goes ahead.
+  claim if (old @seller).handing is none
+      and not (old @seller).requests.is_empty()
+      and (old @seller).chosen_seat() is some(seat)
+      and @call_at(seat) is some(call)
+      and @is_at(seat)
+      and not @is_marked(call) {
+    @seller.handing is some(handing) and handing.seat == seat
   }
 
   // Requests are used up or dropped, and never made up.
