@@ -8,6 +8,15 @@
 - **Are the forty seconds the red, or the whole cycle?** Here they're the red.
 - **Is tomorrow played?** No. A game is one day, and nothing is saved. So a bus that leaves light 5 or 6
   never returns, and what's still owed on it can't be repaid. It's in the report.
+- **Should change stay set aside for a bus that's gone for the day?** Here it does, so at light 6 a sale
+  can be marked while the coins for it are set aside for someone who won't be back. The alternative is
+  to return them to the pouch, and keep only the debt.
+- **Should an old debt have first call on new coins?** Not here. Nothing is set aside for a sale that was
+  marked, so a later sale can spend the coins that would have repaid it. The alternative is to set them
+  aside as soon as they come in.
+- **May two passengers have the same name?** Here they may, since the 48 names come round in turn. Someone
+  in the book can share a name with a caller, even on the same bus. The alternative is to skip names that
+  are in use.
 
 ## Rules that must always hold
 1. My change is exact, comes from pieces that are really in the pouch, and uses as few as it can.
@@ -25,7 +34,6 @@
 - The coins are ₵1 and ₵2, and the bills ₵5, ₵10, ₵20 and ₵50. The float is ₵34, with ₵14 in coins.
 - A sale's change is set aside as its bag goes up, and stays aside even if the bus leaves. The pouch
   on the screen, the marks and other sales' change all leave it out.
-- Nothing is set aside for a sale that was marked, so coins that come in later can go to anyone.
 - Change of more than ten pieces is shown as a count of each kind, so that it fits on its line.
 - Exact money takes only two handoffs.
 - Counting change takes longer for each piece, and any handoff is slower the faster the bus rolls.
@@ -45,4 +53,5 @@
 - A customer will look for her tomorrow if their exchange is finished, and either she began it within
   eight seconds of their call, or she kept their change until their bus returned.
 - Time stops in the guide, in a pause, and while the terminal is too small.
-- A day's number gives the same day for the same play. Different play changes who calls later.
+- A day's number gives the same day for the same play. Different play can change the later callers
+  and traffic.

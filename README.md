@@ -26,11 +26,11 @@ the clock and the screen.
 
 1. Change is exact, and made of pieces that you really have. No other choice from the pouch and that
    passenger's set-aside change takes fewer pieces, and if there's any way to make it, it's found.
-2. A sale is marked just when its change can't be made. The usual request never starts a marked sale,
-   and isn't refused for one that's unmarked. If a sale is unmarked as you begin to pass up its bag,
-   its change is set aside when the bag arrives, and stays there whoever else you serve. Once you've
-   begun counting out change, the pouch can't come up short. Which key makes which request, and the
-   drawing of the ✗, are only tested.
+2. A sale is marked just when its change can't be made. A marked sale starts only if you ask to sell
+   and owe. An unmarked one goes ahead if you've asked for it, are at its window and have your hands
+   free. If a sale is unmarked as you begin to pass up its bag, its change is set aside when the bag
+   arrives, and stays there whoever else you serve. Once you've begun counting out change, the pouch
+   can't come up short. Which key asks for what, and the drawing of the ✗, are only tested.
 3. A debt stays in the book, unchanged, until that much money leaves your hands. Each bus is on the
    road for the whole of every second red, and whoever is in the book has a call open while their bus
    is there. That the call is shown, and that you can get to its window, are only tested.
@@ -41,10 +41,13 @@ the clock and the screen.
 6. A red counts down from forty seconds' worth of ticks, no bus crosses the line in one, and no light
    is skipped. That the ticks keep time with the clock is only tested.
 
+It's also proved that jogging to the next caller never picks a window that has already crossed the line.
+
 ## What's only tested
 - The keys, and that a press counts only for the caller it was meant for.
 - What's drawn. Through whole days, the marks are compared with a separate search for change, and the
-  pouch, the takings, the book and the report with the till. Colors and scenery aren't checked.
+  pouch, the takings, the book and the report with the till. The advice about missing change and the
+  counts of callers off the screen are checked too. Colors and scenery aren't checked.
 - That a handoff finishes and how long it takes, that a green ends, and how the buses creep.
 - Who calls and gives up, who will look for you tomorrow, and that coins run short.
 - That the game doesn't crash. Overflow, indexes and that a payment covers its order are checked at
