@@ -1,25 +1,15 @@
 # Notes
 
 ## Open questions about the spec
-- **Is a debt wiped when the bus returns?** Not here. The passenger comes back to the same window and
-  calls for it, and it leaves the book only when the change is handed over.
-- **May a marked sale be made anyway?** Here it may, by a key of its own, and she then owes the change.
-  The usual key refuses it.
-- **Are the forty seconds the red, or the whole cycle?** Here they're the red.
 - **Is tomorrow played?** No. A game is one day, and nothing is saved. So a bus that leaves light 5 or 6
   never returns, and what's still owed on it can't be repaid. It's in the report.
-- **Should change stay set aside for a bus that's gone for the day?** Here it does, so at light 6 a sale
-  can be marked while the coins for it are set aside for someone who won't be back. The alternative is
-  to return them to the pouch, and keep only the debt.
-- **Should an old debt have first call on new coins?** Not here. Nothing is set aside for a sale that was
-  marked, so a later sale can spend the coins that would have repaid it. The alternative is to set them
-  aside as soon as they come in.
 - **May two passengers have the same name?** Here they may, since the 48 names come round in turn. Someone
   in the book can share a name with a caller, even on the same bus. The alternative is to skip names that
   are in use.
 
 ## Rules that must always hold
-1. My change is exact, comes from pieces that are really in the pouch, and uses as few as it can.
+1. My change is exact, comes from pieces that are really in the pouch, and uses as few as it can,
+   leaving out what's set aside for others.
 2. A sale that I can't change is marked before I start it. If I start one that isn't marked, its
    change will be there, whoever else I serve first.
 3. What I owe a passenger stays in the book until I hand it to them. Their bus brings them back two
@@ -32,8 +22,12 @@
 ## Other rules
 - A bag costs ₵3, and a passenger wants one to three. The tray never runs out.
 - The coins are ₵1 and ₵2, and the bills ₵5, ₵10, ₵20 and ₵50. The float is ₵34, with ₵14 in coins.
-- A sale's change is set aside as its bag goes up, and stays aside even if the bus leaves. The pouch
-  on the screen, the marks and other sales' change all leave it out.
+- A sale's change is set aside as its bag goes up, and stays aside even if the bus has gone for the
+  day, since it's that passenger's money. The pouch on the screen, the marks and other sales' change
+  all leave it out.
+- A marked sale may be made with `o`, and she then owes the change. Nothing is set aside for it.
+- An old debt has no first call on new coins. The player chooses whether to keep them for it or spend
+  them on a sale.
 - Change of more than ten pieces is shown as a count of each kind, so that it fits on its line.
 - Exact money takes only two handoffs.
 - Counting change takes longer for each piece, and any handoff is slower the faster the bus rolls.

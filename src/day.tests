@@ -213,6 +213,17 @@ test "a debt that's left at light 5 or 6 is still in the book at dusk" {
   expect day.till.tabs[seat] == tab and day.till.held() == 34 + tab.order.cost() + tab.debt()
 }
 
+test "a sale is marked though its change is set aside for a bus that has gone for the day" {
+  var day = Day { ..Day.new(1), till: Till.new(Cash.of([:two])) }
+  while day.traffic.light_number < 5 { day.tick() }
+  seat = day.go_to(call => call.order.change_due() == 2).seat
+  expect day.hand_over() > 0 and day.hand_over() > 0
+  while day.traffic.light_number < 6 { day.tick() }
+
+  call = day.go_to(call => call.order.change_due() == 2)
+  expect day.is_marked(call) and day.till.tabs[seat].set_aside == Cash.of([:two])
+}
+
 // Has her pass up a bag when its buyer has waited this long, and take the bill.
 fn paid_after(ticks: Int) -> (Day, Seat) {
   var day = Day.new(1)

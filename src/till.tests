@@ -43,6 +43,18 @@ test "a debt waits until another sale brings in the coins" {
   expect till.give_change(front) == Cash.of([:two])
 }
 
+test "an old debt has no first call on new coins" {
+  var till = Till.new(Cash {})
+  for (seat, order) in [(front, one_bag([:five])), (back, one_bag([:two, :one]))] {
+    till.pass_bag(seat, order)
+    till.take_bill(seat)
+  }
+
+  till.pass_bag(back, one_bag([:five]))
+  expect till.tabs[back].set_aside == Cash.of([:two])
+  expect till.give_change(front) is none and till.tabs[front].debt() == 2
+}
+
 test "better pieces that came in meanwhile are used" {
   var till = Till.new(Cash.of([:one, :one]))
   till.pass_bag(front, one_bag([:five]))

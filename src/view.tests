@@ -196,6 +196,21 @@ test "the book says who is owed, and when their bus is back" {
   expect game.screen().contains("You owe Bright ₵2 · Lapaz bus, back at light 3 · ₵2 set aside")
 }
 
+test "change stays set aside for a passenger whose bus has gone for the day" {
+  var game = Game.new(each(1, 2, 3))
+  while game.app.day.traffic.light_number < 5 { game.app.day.tick() }
+  call = game.go_to(call => call.order.bags == 1 and call.order.payment.value() == 5)
+  game.press("  ")
+  while game.app.day.traffic.light_number < 6 { game.app.day.tick() }
+
+  entry = "You owe {call.order.name} ₵2 · {call.seat.route.sign} bus, gone for the day"
+  while not game.app.day.is_over() {
+    expect game.screen().contains("{entry} · ₵2 set aside")
+    expect game.screen().contains("Pouch  (1)×4    (2)×4    [5]×3    [10]×1   [20]×0   [50]×0")
+    for _ in 0..second { game.app.day.tick() }
+  }
+}
+
 fn Game.skip_to_dusk(edit self) {
   while not @app.day.is_over() { @app.day.tick() }
 }
