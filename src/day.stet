@@ -1,7 +1,7 @@
 // One day at the roadside, a tick at a time.
 import random { Rng }
 import ./cash { Cash }
-import ./passengers { Passengers }
+import ./passengers { Passengers, has_distinct_names, name_at }
 import ./routes { Seat }
 import ./seller { Direction, Handing, Request, Seller, can_get_to }
 import ./till { Handoff, Order, Till, bag_price, has_same_other_tabs, is_one_handoff }
@@ -27,6 +27,12 @@ pub type Day {
 }
   // Nothing about a sale changes while she's in the middle of one of its handoffs.
   claim if @seller.handing is some(handing) { is_as_begun(handing, @till, @passengers) }
+
+  // Among the callers and the people in the book, one name means one passenger.
+  claim has_distinct_names(@passengers, @till)
+
+  // Whoever is in the book keeps their seat, so nobody else calls from it.
+  claim every seat, _ in @till.tabs { @passengers.at(seat) is some(:served(_)) }
 
 // Whether this is still the sale's next handoff, and the sale's mark is the one that she saw. She
 // only ever counts out change that she has.
@@ -144,6 +150,15 @@ spec fn Day.is_at(self, seat: Seat) -> Bool {
     and -3 * cell <= bus.position(seat) - @seller.position <= 3 * cell
 }
 
+spec fn is_nobody_renamed(before: Day, after: Day) -> Bool {
+  every seat: Seat {
+    if name_at(before.passengers, before.till, seat) is some(name)
+        and name_at(after.passengers, after.till, seat) is some(later_name) {
+      later_name == name
+    }
+  }
+}
+
 pub fn Day.tick(edit self) {
   // Nothing in the book changes unless she's at that window, so a debt outlasts its bus's absence.
   claim every seat: Seat {
@@ -160,6 +175,9 @@ pub fn Day.tick(edit self) {
   claim every seat: Seat {
     @till.tabs.get(seat) == (old @till).tabs.get(seat) or is_one_handoff(old @till, @till, seat)
   }
+
+  // Nobody's name changes while they're calling or in the book.
+  claim is_nobody_renamed(old self, self)
 
   claim @till.float == (old @till).float
   claim is_next_tick(old @traffic, @traffic)
@@ -212,6 +230,11 @@ pub fn Day.tick(edit self) {
   @passengers.tick(@traffic, @till, @seller.handing?.seat, edit @rng)
   @seller.jog(@traffic)
   if @seller.handing.take() is some(handing) { @continue_handoff(handing) }
+  prove identical(@seller.requests, (old @seller).requests)
+  prove if @seller.is_selling_on_credit() {
+    (old @seller).is_selling_on_credit() and @seller.handing?.seat == (old @seller).handing?.seat
+  }
+
   if @seller.chosen_seat() is not none and @chosen_call() is none { @seller.choose(none) }
   @begin_handoff()
 }
@@ -224,6 +247,10 @@ fn Day.begin_handoff(edit self) {
       and (old self).is_at(call.seat)
       and not (old self).is_marked(call) {
     @seller.handing is some(handing) and handing.seat == call.seat
+  }
+
+  claim if @seller.is_selling_on_credit() {
+    @seller.handing == (old @seller).handing or (old @seller).requests.first() == :even_if_marked
   }
 
   if @seller.handing is not none { return }
@@ -254,6 +281,31 @@ fn Day.continue_handoff(edit self, take handing: Handing) {
   proved require @traffic.bus(handing.seat.route) is none
     or is_as_begun(handing, @till, @passengers)
 
+  // These say what a handoff does, so that the proof of `tick` needn't look inside it.
+  claim every seat: Seat {
+    name_at(@passengers, @till, seat) is none
+      or name_at(@passengers, @till, seat) == name_at(old @passengers, old @till, seat)
+  }
+
+  claim has_same_other_tabs(old @till, @till, handing.seat)
+  claim identical(@till, old @till)
+    or @is_at(handing.seat)
+      and @till.tabs.get(handing.seat) != (old @till).tabs.get(handing.seat)
+      and is_one_handoff(old @till, @till, handing.seat)
+
+  claim if @till.tabs.has(handing.seat) {
+    @till.is_covered(handing.seat) == if (old @till).tabs.has(handing.seat) {
+      (old @till).is_covered(handing.seat)
+    } else {
+      not handing.was_marked
+    }
+  }
+
+  claim if (old @till).tabs.get(handing.seat) is some(tab) and tab.is_paid {
+    identical(@till, old @till)
+      or @till.pouch.value() == (old @till).pouch.value() + tab.set_aside.value() - tab.debt()
+  }
+
   if @call_at(handing.seat) is some(call) and @seller.can_reach(call.position) {
     handing.work_beside(call.speed)
     if handing.done < handing.work { @seller.handing = handing } else { @finish_handoff(call) }
@@ -264,6 +316,7 @@ fn Day.continue_handoff(edit self, take handing: Handing) {
 
 fn Day.finish_handoff(edit self, call: Call) {
   proved require @seller.handing is none
+  proved require name_at(@passengers, @till, call.seat) == call.order.name
   proved require @till.next_handoff(call.seat) != :change
     or @till.change_for(call.seat, @till.tabs[call.seat].order) is not none
 

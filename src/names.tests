@@ -1,5 +1,5 @@
 // Among the callers and the people in the book, one name means one passenger.
-import ./day { Call }
+import ./day { Call, Day }
 import ./game { Game }
 import ./routes { Seat }
 
@@ -48,4 +48,56 @@ test "the only Musah who calls is the one in the book, whenever his bus is back"
   }
 
   expect lights_called_at == Set.of([1, 3, 5])
+}
+
+// Moves her on toward passing up another bag, marked or not. She never takes a bill.
+fn offer_bags(edit today: Day) {
+  if today.seller.handing is not none { return }
+  if today.chosen_call() is some(call) and call.handoff == :bag {
+    if today.seller.requests.is_empty() { today.ask(:even_if_marked) }
+  } else if today.answerable_calls().first_where(call => call.handoff == :bag) is some(next) {
+    from = today.chosen_call()?.position else today.seller.position
+    today.head(if next.position > from { :forward } else { :back })
+  }
+}
+
+fn names_by_seat(today: Day) -> Map<Seat, Text> {
+  var names = Map.of(today.calls(), call => (call.seat, call.order.name))
+  for seat, tab in today.till.tabs {
+    expect names.get_or_insert(seat, tab.order.name) == tab.order.name
+  }
+
+  names
+}
+
+// Plays a day in which she passes up bags only until this light, and returns the report's names.
+fn names_in_report(day_number: Int, last_light: Int) -> List<Text> {
+  var game = Game.new(day_number), before = Map<Seat, Text>()
+  edit today = game.app.day
+  while not today.is_over() {
+    if today.traffic.light_number <= last_light { offer_bags(edit today) }
+    today.tick()
+    names = names_by_seat(today)
+    expect Set.of(names.values()).size == names.size
+    expect names.all((seat, name) => not before.has(seat) or before[seat] == name)
+    before = names
+  }
+
+  game.session.resize((80, 60))  // The whole book fits.
+  game.screen().lines().filter_map(line => {
+    (name, rest) = line.cut_text(" owes you ")
+    if rest is none { none } else { Text(name.trim()) }
+  })
+}
+
+type LightNumber = Int where 1 <= it <= 6
+
+test "no name is shared or changed, however the book fills" (day_number: Int, last: LightNumber) {
+  names = names_in_report(day_number, last)
+  expect names.size > 0 and Set.of(names).size == names.size
+}
+
+test "with a bag passed to every caller, the report lists every seat's name once" {
+  names = names_in_report(each(1..=4), 6)
+  expect names.size == 28 and Set.of(names).size == 28
 }

@@ -59,6 +59,21 @@ pub fn Passengers.order_at(self, seat: Seat) -> Order? {
   if @at(seat) is some(:calling(order, _)) { order } else { none }
 }
 
+// The name of whoever is in the book for this seat, or else is calling from it.
+pub spec fn name_at(passengers: Passengers, till: Till, seat: Seat) -> Text? {
+  (till.tabs.get(seat)?.order else passengers.order_at(seat))?.name
+}
+
+pub spec fn has_distinct_names(passengers: Passengers, till: Till) -> Bool {
+  every seat: Seat {
+    every other: Seat {
+      if other != seat and name_at(passengers, till, seat) is some(name) {
+        name_at(passengers, till, other) != name
+      }
+    }
+  }
+}
+
 pub fn Passengers.serve(edit self, seat: Seat) {
   is_prompt = @at(seat) is some(:calling(_, waited)) and waited < prompt_ticks
   @by_seat[seat] = :served(is_prompt)
@@ -75,6 +90,17 @@ pub fn Passengers.tick(edit self, traffic: Traffic, till: Till, attending: Seat?
     @order_at(seat) == order
   }
 
+  claim if has_distinct_names(old self, till) { has_distinct_names(self, till) }
+  claim every seat: Seat {
+    if till.tabs.has(seat) and (old self).at(seat) is some(:served(_)) {
+      @at(seat) is some(:served(_))
+    }
+  }
+
+  claim every seat: Seat {
+    if (old self).order_at(seat) is some(order) { @order_at(seat) == order or @order_at(seat) is none }
+  }
+
   @by_seat.retain((seat, _) => traffic.bus(seat.route) is not none or till.tabs.has(seat))
   for seat, edit passenger in @by_seat {
     if passenger is :calling(order, waited) and attending != seat {
@@ -89,6 +115,14 @@ pub fn Passengers.tick(edit self, traffic: Traffic, till: Till, attending: Seat?
 
   if traffic.light is not :red(_) { return }
   for seat in traffic.seats_at_curb() {
+    invariant every other: Seat {
+      if (old self).order_at(other) is some(order) {
+        (@order_at(other) == order or @order_at(other) is none)
+          and (@by_seat.has(other) or traffic.bus(other.route) is none)
+      }
+    }
+    invariant if has_distinct_names(old self, till) { has_distinct_names(self, till) }
+
     if not @by_seat.has(seat) and rng.below(quiet_ticks) == 0 {
       @by_seat[seat] = :calling(@new_order(edit rng), 0)
     }

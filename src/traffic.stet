@@ -96,6 +96,8 @@ pub fn Traffic.position(self, seat: Seat) -> Int? {
 
 // The windows of the buses that have finished rolling in, from the front of the queue to the back.
 pub fn Traffic.seats_at_curb(self) -> List<Seat> {
+  claim every seat in result { @bus(seat.route) is not none }
+
   @buses.filter(bus => bus.motion is not :arriving(_)).flat_map(bus => bus.route.seats())
 }
 
