@@ -3,9 +3,6 @@
 ## Open questions about the spec
 - **Is tomorrow played?** No. A game is one day, and nothing is saved. So a bus that leaves light 5 or 6
   never returns, and what's still owed on it can't be repaid. It's in the report.
-- **May two passengers have the same name?** Here they may, since the 48 names come round in turn. Someone
-  in the book can share a name with a caller, even on the same bus. The alternative is to skip names that
-  are in use.
 
 ## Rules that must always hold
 1. My change is exact, comes from pieces that are really in the pouch, and uses as few as it can,
@@ -18,6 +15,8 @@
 4. No money appears or vanishes: all that I hold is my float, my takings and what I owe.
 5. A sale goes bag, bill, change, and nothing changes hands unless I'm at that window.
 6. A red light gives me forty seconds, and no bus gets away before the green.
+7. Among the callers and the people in my book, one name means one passenger, whether or not their
+   bus is on the road. Nobody's name changes while they're calling or in the book.
 
 ## Other rules
 - A bag costs ₵3, and a passenger wants one to three. The tray never runs out.
@@ -44,6 +43,8 @@
   Takings count a bag once it's paid for.
 - A window calls at most once at each light, and gives up after sixteen seconds. Someone in the book
   never gives up.
+- The names come round in turn, skipping those of callers and of people in the book. That changes
+  nothing else about a call, and none is held back for want of a name.
 - A customer will look for her tomorrow if their exchange is finished, and either she began it within
   eight seconds of their call, or she kept their change until their bus returned.
 - Time stops in the guide, in a pause, and while the terminal is too small.

@@ -21,7 +21,7 @@ It needs a terminal of at least 80 by 24.
 | q | Quit. |
 
 ## What's proved
-These follow the six rules in NOTES.md. The proofs cover the game's state, and stop at the keyboard,
+These follow the numbered rules in NOTES.md. The proofs cover the game's state, and stop at the keyboard,
 the clock and the screen.
 
 1. Change is exact, and made of pieces that you really have. No other choice from the pouch and that
@@ -40,6 +40,9 @@ the clock and the screen.
    the book changes unless that bus is on the road and you're within three cells of its window.
 6. A red counts down from forty seconds' worth of ticks, no bus crosses the line in one, and no light
    is skipped. That the ticks keep time with the clock is only tested.
+7. No two passengers who are calling or in the book have the same name, and nobody's name changes
+   while they're either. That a free name is always found, and that skipping a name changes nothing
+   else about the calls, are only tested.
 
 It's also proved that jogging to the next caller never picks a window that has already crossed the line.
 
@@ -54,7 +57,8 @@ It's also proved that jogging to the next caller never picks a window that has a
   run time, where the compiler hasn't ruled them out.
 
 src/whole_days.tests plays whole days, and checks the money and the book at every tick.
-src/marks.tests and src/figures.tests play them on the screen.
+src/names.tests does the same for the names. src/marks.tests and src/figures.tests play them on the
+screen.
 
 ## Where things are
 - **Money:** cash, change and till, in src/.

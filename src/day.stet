@@ -294,11 +294,12 @@ fn Day.continue_handoff(edit self, take handing: Handing) {
       and is_one_handoff(old @till, @till, handing.seat)
 
   claim if @till.tabs.has(handing.seat) {
-    @till.is_covered(handing.seat) == if (old @till).tabs.has(handing.seat) {
-      (old @till).is_covered(handing.seat)
-    } else {
-      not handing.was_marked
-    }
+    @till.is_covered(handing.seat)
+      == if (old @till).tabs.has(handing.seat) {
+        (old @till).is_covered(handing.seat)
+      } else {
+        not handing.was_marked
+      }
   }
 
   claim if (old @till).tabs.get(handing.seat) is some(tab) and tab.is_paid {

@@ -98,7 +98,9 @@ pub fn Passengers.tick(edit self, traffic: Traffic, till: Till, attending: Seat?
   }
 
   claim every seat: Seat {
-    if (old self).order_at(seat) is some(order) { @order_at(seat) == order or @order_at(seat) is none }
+    if (old self).order_at(seat) is some(order) {
+      @order_at(seat) == order or @order_at(seat) is none
+    }
   }
 
   @by_seat.retain((seat, _) => traffic.bus(seat.route) is not none or till.tabs.has(seat))
@@ -121,18 +123,35 @@ pub fn Passengers.tick(edit self, traffic: Traffic, till: Till, attending: Seat?
           and (@by_seat.has(other) or traffic.bus(other.route) is none)
       }
     }
+
     invariant if has_distinct_names(old self, till) { has_distinct_names(self, till) }
 
     if not @by_seat.has(seat) and rng.below(quiet_ticks) == 0 {
-      @by_seat[seat] = :calling(@new_order(edit rng), 0)
+      @by_seat[seat] = :calling(@new_order(till, edit rng), 0)
     }
   }
 }
 
-fn Passengers.new_order(edit self, edit rng: Rng) -> Order {
+fn Passengers.new_order(edit self, till: Till, edit rng: Rng) -> Order {
   pick = rng.weighted(offers.map(offer => offer.2)) else panic("the offers have weights")
   (bags, payment, _) = offers[pick]
-  name = names[@next_name]
-  @next_name = (@next_name + 1) % names.size
-  Order { name, bags, payment: Cash.of(payment) }
+  Order { name: @next_free_name(till), bags, payment: Cash.of(payment) }
+}
+
+// The names come round in turn, skipping those that are in use.
+fn Passengers.next_free_name(edit self, till: Till) -> Text {
+  claim every seat: Seat { name_at(self, till, seat) != result }
+
+  for _ in names {
+    name = names[@next_name]
+    @next_name = (@next_name + 1) % names.size
+    if not @is_name_in_use(name, till) { return name }
+  }
+
+  panic("there are more names than seats")
+}
+
+fn Passengers.is_name_in_use(self, name: Str, till: Till) -> Bool {
+  till.tabs.any((_, tab) => tab.order.name == name)
+    or @by_seat.any((_, passenger) => passenger is :calling(order, _) and order.name == name)
 }

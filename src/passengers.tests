@@ -1,3 +1,4 @@
+import ./routes { Route }
 import ./till { bag_price }
 
 test "every offer covers its cost, and has no piece that isn't needed" {
@@ -31,4 +32,65 @@ test "a window calls once at a light, and gives up after sixteen seconds" {
   }
 
   expect passengers.by_seat.is_empty()
+}
+
+const seats = Route.all.flat_map(route => route.seats())
+
+test "there are more names than seats" { expect Set.of(names).size > seats.size }
+
+fn order_of(name: Str) -> Order { Order { name, bags: 1, payment: Cash.of([:five]) } }
+
+test "a name is skipped for just as long as its owner is calling or in the book" {
+  seat = seats[0]
+  (passenger, has_tab, is_skipped) = each(
+    (Passenger.calling(order_of("Ama"), 0), false, true),
+    (Passenger.served(false), true, true),
+    (Passenger.served(false), false, false),
+    (Passenger.given_up, false, false),
+  )
+
+  var passengers = Passengers { by_seat: Map.of_pairs([(seat, passenger)]), next_name: 0 }
+  var till = Till.new(Cash {})
+  if has_tab { till.pass_bag(seat, order_of("Ama")) }
+  expect passengers.next_free_name(till) == if is_skipped { "Kofi" } else { "Ama" }
+}
+
+test "a name is found when every other seat is in the book, under the names that are next in turn" {
+  next_name = each(0..names.size)
+  var passengers = Passengers { next_name }, till = Till.new(Cash {})
+  for turn, seat in seats[1..] {
+    till.pass_bag(seat, order_of(names[(next_name + turn) % names.size]))
+  }
+
+  expect passengers.next_free_name(till) == names[(next_name + seats.size - 1) % names.size]
+}
+
+// The calls of a first red, and the ticks at which they began, while every seat of the other buses
+// is in the book under one of these names.
+fn first_calls(seed: Int, names_in_book: [Text]) -> List<(Int, Seat, Order)> {
+  var rng = random.new(seed), till = Till.new(Cash {}), calls = List<(Int, Seat, Order)>()
+  var traffic = Traffic.new(edit rng), passengers = Passengers { next_name: 0 }
+  for turn, seat in seats.filter(seat => not seat.route.stops_at(1)) {
+    till.pass_bag(seat, order_of(names_in_book[turn]))
+  }
+
+  while traffic.light is :red(ticks_left) {
+    traffic.tick(edit rng)
+    passengers.tick(traffic, till, none, edit rng)
+    for seat, passenger in passengers.by_seat {
+      if passenger is :calling(order, 0) { calls.push((ticks_left, seat, order)) }
+    }
+  }
+
+  calls
+}
+
+test "skipping names changes nothing else about the calls" (seed: Int) {
+  usual = first_calls(seed, names.reversed())
+  skipping = first_calls(seed, names)
+  expect usual.size > 0 and skipping.size == usual.size
+  for at, call in skipping {
+    (tick, seat, order) = usual[at]
+    expect call.2.name != order.name and call == (tick, seat, Order { ..order, name: call.2.name })
+  }
 }
