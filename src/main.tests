@@ -46,6 +46,14 @@ test "a numbered day is played from the guide to dusk in under five minutes" {
   expect Stdout.out.contains("Dusk.") and Stdout.out.contains("4242")
 }
 
+test "the lowest number is a day too, and the report gives all of it" {
+  run_as_written()
+  Env.arguments = ["--day=-9223372036854775808"]
+  Stdin.after(1s, " ")
+  Stdin.after(5m, "q")
+  expect main() == 0 and Stdout.out.contains("-9223372036854775808")
+}
+
 // Plays to dusk without --day, and returns the day's number from the report.
 fn unnumbered_day() -> Int {
   Stdin.after(1s, " ")
