@@ -27,3 +27,24 @@ pub fn Game.wait(edit self, ticks: Int) {
     _ = @screen()
   }
 }
+
+pub fn Game.skip_to_dusk(edit self) {
+  while not @app.day.is_over() { @app.day.tick() }
+}
+
+// Takes every bill that she can get to, and gives nobody their change.
+pub fn Game.run_up_debts(edit self, until_light: Int) {
+  edit today = @app.day
+  while today.traffic.light_number < until_light {
+    from = today.chosen_call()?.position else today.seller.position
+    if today.chosen_call() is some(call) and call.handoff != :change {
+      if today.seller.handing is none and today.seller.requests.is_empty() {
+        today.ask(:even_if_marked)
+      }
+    } else if today.calls().first_where(call => call.handoff != :change) is some(next) {
+      today.head(if next.position > from { :forward } else { :back })
+    }
+
+    today.tick()
+  }
+}

@@ -7,11 +7,44 @@ fn words_of(screen: Str) -> Text { screen.words().list().join(" ") }
 test "the report gives the whole of a long day number, and all the rest" {
   number = each("123456789012345678", "-9223372036854775808")
   var game = Game.new(number.to_int() else panic("that isn't a day"))
-  while not game.app.day.is_over() { game.app.day.tick() }
+  game.skip_to_dusk()
   expect words_of(game.screen())
     == "{sentence} Day {number} "
       + "Takings ₵0 for 0 bags You began with ₵34, and now hold ₵34. "
       + "Tomorrow 0 customers will look for you "
       + "Unfinished None. Everyone is square. "
       + "n new game r this day again ↑ ↓ scroll q quit"
+}
+
+// The screen's rows with the day's label taken out, which has to be there whole and by itself.
+fn Game.rest_of_report(edit self, day_number: Int) -> List<Text> {
+  @app.day_number = day_number
+  label = "Day {day_number}"
+  screen = @screen()
+  expect screen.lines().count(line => "{line} ".contains(" {label} ")) == 1
+  screen.lines().map(line => Text(line.replace(label, "").trim_end()))
+}
+
+test "a day number of any length is shown whole, and nothing else is moved or cut for it" {
+  var game = Game.new()
+  game.session.resize((each(80, 81, 83, 84, 133), 24))
+  if each(false, true) { game.run_up_debts(6) }  // The book then needs every row that it can get.
+  game.skip_to_dusk()
+
+  usual = game.rest_of_report(1)
+  expect usual[1] == "  {sentence}"
+  for zeros in 0..=18 {
+    for sign in [1, -1] { expect game.rest_of_report(sign * 10.pow(zeros)) == usual }
+  }
+
+  for number in [Int.min_value(), Int.max_value()] { expect game.rest_of_report(number) == usual }
+}
+
+test "a number of up to five digits ends the report's first line" {
+  number = each(0, 7, 99_999, -99_999)
+  var game = Game.new(number)
+  game.skip_to_dusk()
+  lines = game.screen().lines().map(line => Text(line.trim_end()))
+  expect lines[..4]
+    == ["", "  {sentence}{"Day {number}".pad_start(21)}", "", "  Takings     ₵0 for 0 bags"]
 }

@@ -211,10 +211,6 @@ test "change stays set aside for a passenger whose bus has gone for the day" {
   }
 }
 
-fn Game.skip_to_dusk(edit self) {
-  while not @app.day.is_over() { @app.day.tick() }
-}
-
 test "the day ends with the takings, tomorrow's customers and what's unfinished" {
   var game = Game.new()
   for handoffs in [3, 2, 1] {
@@ -307,23 +303,6 @@ test "a whole day of random keys can be drawn, on a small terminal or a very wid
   }
 
   expect game.screen().contains("Dusk")
-}
-
-// Takes every bill that she can get to, and gives nobody their change.
-fn Game.run_up_debts(edit self, until_light: Int) {
-  edit today = @app.day
-  while today.traffic.light_number < until_light {
-    from = today.chosen_call()?.position else today.seller.position
-    if today.chosen_call() is some(call) and call.handoff != :change {
-      if today.seller.handing is none and today.seller.requests.is_empty() {
-        today.ask(:even_if_marked)
-      }
-    } else if today.calls().first_where(call => call.handoff != :change) is some(next) {
-      today.head(if next.position > from { :forward } else { :back })
-    }
-
-    today.tick()
-  }
 }
 
 test "a book that's too long for the street can be read in full while paused, and at dusk" {
