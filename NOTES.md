@@ -17,6 +17,7 @@
 6. A red light gives me forty seconds, and no bus gets away before the green.
 7. Among the callers and the people in my book, one name means one passenger, whether or not their
    bus is on the road. Nobody's name changes while they're calling or in the book.
+8. The report gives the whole number of the day that I played.
 
 ## Other rules
 - A bag costs ₵3, and a passenger wants one to three. The tray never runs out.
@@ -48,5 +49,7 @@
 - A customer will look for her tomorrow if their exchange is finished, and either she began it within
   eight seconds of their call, or she kept their change until their bus returned.
 - Time stops in the guide, in a pause, and while the terminal is too small.
+- A day's number that's too long for the report's first line goes on the blank line below it, so
+  nothing else moves.
 - A day's number gives the same day for the same play. Different play can change the later callers
   and traffic.

@@ -21,7 +21,7 @@ It needs a terminal of at least 80 by 24.
 | q | Quit. |
 
 ## What's proved
-These follow the numbered rules in NOTES.md. The proofs cover the game's state, and stop at the keyboard,
+These follow the first seven rules in NOTES.md. The proofs cover the game's state, and stop at the keyboard,
 the clock and the screen.
 
 1. Change is exact, and made of pieces that you really have. No other choice from the pouch and that
@@ -51,6 +51,7 @@ It's also proved that jogging to the next caller never picks a window that has a
 - What's drawn. Through whole days, the marks are compared with a separate search for change, and the
   pouch, the takings, the book and the report with the till. The advice about missing change and the
   counts of callers off the screen are checked too. Colors and scenery aren't checked.
+- That the report gives the day's whole number, which is tried at every length and with either sign.
 - That a handoff finishes and how long it takes, that a green ends, and how the buses creep.
 - Who calls and gives up, who will look for you tomorrow, and that coins run short.
 - That the game doesn't crash. Overflow, indexes and that a payment covers its order are checked at

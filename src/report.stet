@@ -8,16 +8,32 @@ import ./till { Till, bag_price }
 
 pub fn show(day: Day, day_number: Int) {
   ui.column(height: :fill, gap: 1, padding: (2, 1), () => {
-    ui.row(() => {
-      ui.label("Dusk. The last bus has gone, and you sit down to count.", style: strong)
-      ui.spacer()
-      ui.label("Day {day_number}", style: faint)
+    ui.column(() => {
+      heading(day_number)
+      section("Takings", good, () => takings(day.till))
     })
 
-    section("Takings", good, () => takings(day.till))
     section("Tomorrow", fond, () => tomorrow(day.regulars))
     section("Unfinished", urgent, () => unfinished(day.till))
     book.in_full(day)
+  })
+}
+
+// This takes two rows. The second is blank, unless the day's number is too long for the first.
+fn heading(day_number: Int) {
+  sentence = "Dusk. The last bus has gone, and you sit down to count."
+  label = "Day {day_number}"
+  ui.with_size(height: :fixed(2), (columns, _) => {
+    if sentence.char_count() + 1 + label.char_count() <= columns {
+      ui.row(() => {
+        ui.label(sentence, style: strong)
+        ui.spacer()
+        ui.label(label, style: faint)
+      })
+    } else {
+      ui.label(sentence, style: strong)
+      ui.label(label, style: faint, align: :right)
+    }
   })
 }
 
