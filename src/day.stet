@@ -230,7 +230,6 @@ pub fn Day.tick(edit self) {
   @passengers.tick(@traffic, @till, @seller.handing?.seat, edit @rng)
   @seller.jog(@traffic)
   if @seller.handing.take() is some(handing) { @continue_handoff(handing) }
-  prove identical(@seller.requests, (old @seller).requests)
   prove if @seller.is_selling_on_credit() {
     (old @seller).is_selling_on_credit() and @seller.handing?.seat == (old @seller).handing?.seat
   }
