@@ -21,8 +21,8 @@ It needs a terminal of at least 80 by 24.
 | q | Quit. |
 
 ## What's proved
-These follow the first seven rules in NOTES.md. The proofs cover the game's state, and stop at the keyboard,
-the clock and the screen.
+These follow the first seven rules in NOTES.md. The proofs cover the game's state, and stop at the
+keyboard, the clock and the screen.
 
 1. Change is exact, and made of pieces that you really have. No other choice from the pouch and that
    passenger's set-aside change takes fewer pieces, and if there's any way to make it, it's found.
@@ -58,8 +58,8 @@ It's also proved that jogging to the next caller never picks a window that has a
   run time, where the compiler hasn't ruled them out.
 
 src/whole_days.tests plays whole days, and checks the money and the book at every tick.
-src/names.tests does the same for the names. src/marks.tests and src/figures.tests play them on the
-screen.
+src/names.tests checks the names at every tick. src/marks.tests and src/figures.tests play whole days
+on the screen.
 
 ## Where things are
 - **Money:** cash, change and till, in src/.
