@@ -1,8 +1,7 @@
 # Notes
 
 ## Open questions about the spec
-- **Is tomorrow played?** No. A game is one day, and nothing is saved. So a bus that leaves light 5 or 6
-  never returns, and what's still owed on it can't be repaid. It's in the report.
+None.
 
 ## Rules that must always hold
 1. My change is exact, comes from pieces that are really in the pouch, and uses as few as it can,
@@ -10,21 +9,25 @@
 2. A sale that I can't change is marked before I start it. If I start one that isn't marked, its
    change will be there, whoever else I serve first.
 3. What I owe a passenger stays in the book until I hand it to them. Their bus brings them back two
-   lights later, unless I left them at light 5 or 6. Then the debt is still in the book at dusk, and
-   the report lists it.
-4. No money appears or vanishes: all that I hold is my float, my takings and what I owe.
+   lights later. If I left them at light 5 or 6, the report lists the debt, and they're back tomorrow
+   at light 1 or 2.
+4. No money appears or vanishes: all that I hold is ₵34, every day's takings and what I owe.
 5. A sale goes bag, bill, change, and nothing changes hands unless I'm at that window.
 6. A red light gives me forty seconds, and no bus gets away before the green.
-7. Among the callers and the people in my book, one name means one passenger, whether or not their
-   bus is on the road. Nobody's name changes while they're calling or in the book.
+7. Among the callers, the people in my book, the regulars whom I still expect and those won over for
+   tomorrow, one name means one passenger, whether or not their bus is on the road. Nobody's name
+   changes while they're any of those.
 8. The report gives the whole number of the day that I played.
+9. The night changes nothing: every piece and every entry in the book is there in the morning.
+10. Every customer whom the report counts calls tomorrow at their own light and window, unless someone
+    in the book holds it. Nobody else is a regular.
 
 ## Other rules
 - A bag costs ₵3, and a passenger wants one to three. The tray never runs out.
 - The coins are ₵1 and ₵2, and the bills ₵5, ₵10, ₵20 and ₵50. The float is ₵34, with ₵14 in coins.
-- A sale's change is set aside as its bag goes up, and stays aside even if the bus has gone for the
-  day, since it's that passenger's money. The pouch on the screen, the marks and other sales' change
-  all leave it out.
+- A sale's change is set aside as its bag goes up, and stays aside even if the bus won't be back until
+  tomorrow, since it's that passenger's money. The pouch on the screen, the marks and other sales'
+  change all leave it out.
 - A marked sale may be made with `o`, and she then owes the change. Nothing is set aside for it.
 - An old debt has no first call on new coins. The player chooses whether to keep them for it or spend
   them on a sale.
@@ -41,15 +44,32 @@
 - There are eight buses, four at each light, and each returns at every second light. A green lasts
   until the road is clear.
 - A passenger who rides off with chips unpaid is in the book too, and pays when their bus returns.
-  Takings count a bag once it's paid for.
-- A window calls at most once at each light, and gives up after sixteen seconds. Someone in the book
-  never gives up.
-- The names come round in turn, skipping those of callers and of people in the book. That changes
-  nothing else about a call, and none is held back for want of a name.
-- A customer will look for her tomorrow if their exchange is finished, and either she began it within
-  eight seconds of their call, or she kept their change until their bus returned.
+  Takings count a bag on the day that it's paid for.
+- A window calls at most once at each light, and a stranger gives up after sixteen seconds. Someone in
+  the book never gives up.
+- The 48 usual names come round in turn, skipping those that rule 7 says are in use. A spare name is
+  given only when all 48 are. That changes nothing else about a call, and none is held back for want
+  of a name.
+- A customer will look for her tomorrow if their exchange is finished, and she began it within eight
+  seconds of their call, or kept their change until their bus returned, or they called as a regular.
+  A night in the book doesn't change that.
+- A regular comes at the light at which their exchange was finished, and calls as soon as their bus
+  has rolled in. No stranger calls from that window at that light.
+- A regular wants one bag more than last time, up to three, and holds up money as any caller might for
+  that many. They wait until their bus leaves, and are lost if she never passes them a bag.
+- A regular's ★ stands in for the heart and its timer, so like them it goes once the bag is up.
+- If someone in the book holds a regular's window as the bus rolls in, the regular is lost, however
+  soon she finishes with them. A lost regular's name is free again.
+- A regular who's still in the book at dusk isn't counted as kept, on that day or the next, and has no
+  ★ in the morning. Finishing their exchange still wins them over.
+- At dusk, and only then, `t` starts the next day. Its number is one higher, and 0 follows the largest.
+  Takings and hearts start at 0, and there's no new float. Nothing is saved when she quits.
+- From the second day on, the report begins with all that she held last night, including what she owed.
+  It adds the takings of all the days, and how many of last night's customers finished an exchange.
+- `r` replays the day from its own morning, and leaves nothing of the try that she gave up. `n` and
+  `--day` start afresh.
 - Time stops in the guide, in a pause, and while the terminal is too small.
 - A day's number that's too long for the report's first line goes on the blank line below it, so
   nothing else moves.
-- A day's number gives the same day for the same play. Different play can change the later callers
-  and traffic.
+- The same first number and the same play give the same run of days. Different play can change the
+  later callers and traffic.
