@@ -1,0 +1,44 @@
+// A first day plays as it did when a game was only one day long. The checksums come from that game.
+import random
+import ./day { Day }
+
+fn add_to(edit checksum: u64, text: Str) {
+  for byte in text.bytes { checksum = checksum *% 31 +% u64(byte) }
+}
+
+test "with no sales, a first day has the same callers under the same names" {
+  var checksum: u64 = 0
+  for day_number in 0..10 {
+    var today = Day.new(day_number)
+    while not today.is_over() {
+      today.tick()
+      for call in today.calls() { add_to(edit checksum, "{call}") }
+    }
+  }
+
+  expect checksum == 83127948504004610
+}
+
+test "with random keys, a first day has the same calls and takings, whatever the names" {
+  var checksum: u64 = 0, rng = random.new(1)
+  for day_number in 0..10 {
+    var today = Day.new(day_number)
+    while not today.is_over() {
+      match rng.below(60) {
+        0 => today.head(:back)
+        1 => today.head(:forward)
+        2..=9 => today.ask(:usual)
+        10 => today.ask(:even_if_marked)
+        else => {}
+      }
+
+      today.tick()
+      add_to(edit checksum, "{today.till.takings} {today.till.pouch.counts} {today.regulars}")
+      for call in today.calls() {
+        add_to(edit checksum, "{call.position} {call.order.bags} {call.order.payment}")
+      }
+    }
+  }
+
+  expect checksum == 9757032224639378282
+}
