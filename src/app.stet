@@ -4,12 +4,25 @@ import ./day { Day }
 // Time passes only while she's `selling`.
 pub type Page = guide | selling | paused
 
-// A day's number seeds its traffic and its passengers.
-pub data App { day_number: Int, day: Day, page: Page }
+pub data App {
+  day_number: Int,  // This seeds the day's traffic and its passengers.
+  morning: Day,     // The day as it began.
+  day: Day,
+  page: Page,
+}
 
 pub fn App.new(day_number: Int, page: Page) -> App {
-  App { day_number, day: Day.new(day_number), page }
+  morning = Day.new(day_number)
+  App { day_number, morning, day: morning, page }
 }
+
+pub fn App.start_tomorrow(edit self) {
+  @day_number = if @day_number == Int.max_value() { 0 } else { @day_number + 1 }
+  @morning = @day.next_morning(@day_number)
+  @day = @morning
+}
+
+pub fn App.replay_day(edit self) { @day = @morning }
 
 // These are short, so that they're easy to type again.
 pub fn random_day_number() -> Int { Random.below(100_000) }

@@ -33,7 +33,7 @@ fn describe(seat: Seat, tab: Tab, traffic: Traffic) -> Text {
 
 fn whereabouts(route: Route, traffic: Traffic) -> Text {
   if traffic.bus(route) is not none { return "here now" }
-  light_number = traffic.next_visit(route) else return "gone for the day"
+  light_number = traffic.next_visit(route) else return "back tomorrow"
   "back at light {light_number}"
 }
 

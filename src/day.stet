@@ -53,6 +53,15 @@ pub fn Day.new(seed: Int) -> Day {
 
 pub fn Day.is_over(self) -> Bool { @traffic.light is :dusk }
 
+pub fn Day.next_morning(self, seed: Int) -> Day {
+  require @is_over()
+
+  var rng = random.new(seed)
+  traffic = Traffic.new(edit rng)
+  passengers = @passengers.next_morning(@till, edit rng)
+  Day { rng, traffic, passengers, till: @till.next_morning() }
+}
+
 // A passenger who wants her at their window, to begin an exchange or to finish one.
 pub data Call { seat: Seat, position: Int, speed: Int, order: Order, handoff: Handoff }
 

@@ -6,11 +6,6 @@ import ./game { Game }
 import ./routes { Seat }
 import ./till { Tab }
 
-// The screen's lines that aren't blank, with one space between their words.
-fn read(screen: Str) -> List<Text> {
-  screen.lines().map(line => line.words().list().join(" ")).filter(line => not line.is_empty())
-}
-
 fn price(tab: Tab) -> Int { 3 * tab.order.bags }
 fn owed(tab: Tab) -> Int { tab.order.payment.value() - price(tab) }
 
@@ -27,7 +22,7 @@ fn expected_entry(today: Day, seat: Seat, tab: Tab) -> Text {
   } else if today.traffic.next_visit(seat.route) is some(light_number) {
     "back at light {light_number}"
   } else {
-    "gone for the day"
+    "back tomorrow"
   }
 
   kept = tab.set_aside.value()
@@ -108,9 +103,9 @@ test "the pouch, the takings, the book and the report show what's in the till" {
   keys = ["\x1b[C", "\x1b[D", " ", "   ", "o", "o  "]
   while not game.app.day.is_over() {
     game.press(keys[rng.below(keys.size)])
-    check_roadside(read(game.screen()), game.app.day)
+    check_roadside(game.lines(), game.app.day)
     for _ in 0..rng.below(40) { game.app.day.tick() }
   }
 
-  check_report(read(game.screen()), game.app.day)
+  check_report(game.lines(), game.app.day)
 }

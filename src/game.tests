@@ -1,6 +1,7 @@
 // The game on a terminal that isn't there, for the tests that read the screen.
 import extra/term_ui as ui
 import ./app { App }
+import ./day { Call }
 import ./units { second }
 import ./view
 
@@ -30,6 +31,62 @@ pub fn Game.wait(edit self, ticks: Int) {
 
 pub fn Game.skip_to_dusk(edit self) {
   while not @app.day.is_over() { @app.day.tick() }
+}
+
+pub fn Game.skip_to_tomorrow(edit self) {
+  @skip_to_dusk()
+  @press("t")
+}
+
+// The screen's lines that aren't blank, with one space between their words.
+pub fn Game.lines(edit self) -> List<Text> {
+  @screen().lines().map(line => line.words().list().join(" ")).filter(line => not line.is_empty())
+}
+
+// Waits for a call of this kind, and jogs to it.
+pub fn Game.go_to(edit self, is_wanted: fn(Call) -> Bool) -> Call {
+  while not @app.day.calls().any(is_wanted) {
+    expect not @app.day.is_over()
+    @wait(1)
+  }
+
+  call = @app.day.calls().filter(is_wanted)[0]
+  while @app.day.seller.chosen_seat() != call.seat {
+    from = @app.day.chosen_call()?.position else @app.day.seller.position
+    @press(if call.position > from { "\x1b[C" } else { "\x1b[D" })
+  }
+
+  while @app.day.chosen_call()?.position != @app.day.seller.position { @wait(1) }
+  call
+}
+
+pub fn Game.go_to_first_caller(edit self) -> Call { @go_to(call => call.handoff == :bag) }
+
+// Goes to a caller of this kind, and makes this many handoffs.
+pub fn Game.serve(edit self, handoffs: Int, is_wanted: fn(Call) -> Bool) -> Call {
+  call = @go_to(is_wanted)
+  @press(" ".repeat(handoffs))
+  while @app.day.seller.handing is not none or not @app.day.seller.requests.is_empty() { @wait(1) }
+  call
+}
+
+// Day 1, after this many handoffs with its first caller, who wants one bag and holds up a five.
+pub fn Game.with_bright(handoffs: Int) -> Game {
+  var game = Game.new(1)
+  call = game.serve(handoffs, _ => true)
+  expect call.order.name == "Bright" and call.seat.route == :lapaz
+  game
+}
+
+// Lets the rest of the day pass, and returns the lights at which a call of this kind was made.
+pub fn Game.lights_with(edit self, is_wanted: fn(Call) -> Bool) -> List<Int> {
+  var lights = List<Int>()
+  while not @app.day.is_over() {
+    if @app.day.calls().any(is_wanted) { lights.push_unique(@app.day.traffic.light_number) }
+    @app.day.tick()
+  }
+
+  lights
 }
 
 // Takes every bill that she can get to, and gives nobody their change.

@@ -27,7 +27,7 @@ test "with Bright in the book, a later caller makes the same call under another 
 
   while not today.is_over() { today.tick() }
   expect game.screen().contains("Unfinished  1 exchange:")
-  expect game.screen().contains("Bright owes you ₵3 · Lapaz bus, gone for the day · ₵2 set aside")
+  expect game.screen().contains("Bright owes you ₵3 · Lapaz bus, back tomorrow · ₵2 set aside")
 }
 
 test "the only Musah who calls is the one in the book, whenever his bus is back" {

@@ -52,6 +52,13 @@ pub fn Passengers.new(edit rng: Rng) -> Passengers {
   Passengers { next_name: rng.below(names.size) }
 }
 
+// Only those in the book keep their seats overnight.
+pub fn Passengers.next_morning(self, till: Till, edit rng: Rng) -> Passengers {
+  var morning = Passengers { ..Passengers.new(edit rng), by_seat: @by_seat }
+  morning.by_seat.retain((seat, _) => till.tabs.has(seat))
+  morning
+}
+
 // This is none for a passenger who hasn't called.
 pub fn Passengers.at(self, seat: Seat) -> Passenger? { @by_seat.get(seat) }
 

@@ -13,7 +13,7 @@ test "the report gives the whole of a long day number, and all the rest" {
       + "Takings ₵0 for 0 bags You began with ₵34, and now hold ₵34. "
       + "Tomorrow 0 customers will look for you "
       + "Unfinished None. Everyone is square. "
-      + "n new game r this day again ↑ ↓ scroll q quit"
+      + "t tomorrow n new game r this day again ↑ ↓ scroll q quit"
 }
 
 // The screen's rows with the day's label taken out, which has to be there whole and by itself.

@@ -1,5 +1,5 @@
-// All of the seller's money, and her book of unfinished exchanges. Only the three handoffs change
-// it.
+// All of the seller's money, and her book of unfinished exchanges. Only the three handoffs move
+// any money.
 import ./cash { Cash, kinds }
 import ./change { make_change }
 import ./routes { Seat }
@@ -27,14 +27,15 @@ pub fn Tab.debt(self) -> Size {
 pub type Handoff = bag | bill | change
 
 pub type Till {
-  pub readonly float: Int,         // What she began the day with.
-  pub readonly takings: Size = 0,  // The price of every bag that's been paid for.
+  pub readonly float: Int,                 // What she began the first day with.
+  pub readonly earlier_takings: Size = 0,  // The takings of all the days before this one.
+  pub readonly takings: Size = 0,          // The price of every bag that's been paid for today.
   pub readonly pouch: Cash,
   pub readonly tabs: Map<Seat, Tab> = Map(),
 }
   // No money appears or vanishes.
   claim @pouch.value() + @tabs.values().sum(tab => tab.set_aside.value())
-    == @float + @takings + @tabs.values().sum(tab => tab.debt())
+    == @float + @earlier_takings + @takings + @tabs.values().sum(tab => tab.debt())
 
   // A passenger's change is set aside in full, or not at all.
   claim every _, tab in @tabs {
@@ -43,9 +44,16 @@ pub type Till {
 
 pub fn Till.new(pouch: Cash) -> Till { Till { float: pouch.value(), pouch } }
 
+// Only the day's takings start again.
+pub fn Till.next_morning(self) -> Till {
+  Till { ..self, earlier_takings: @total_takings(), takings: 0 }
+}
+
+pub fn Till.total_takings(self) -> Size { @earlier_takings + @takings }
+
 // All of the money that she has on her, including the change that's set aside.
 pub fn Till.held(self) -> Int {
-  claim result == @float + @takings + @tabs.values().sum(tab => tab.debt())
+  claim result == @float + @earlier_takings + @takings + @tabs.values().sum(tab => tab.debt())
 
   @pouch.value() + @tabs.values().sum(tab => tab.set_aside.value())
 }

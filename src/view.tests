@@ -32,25 +32,6 @@ test "a red lasts forty seconds on the clock, and the countdown shows each of th
   expect game.screen().contains("Light 1 of 6   GREEN!")
 }
 
-// Waits for a call of this kind, and jogs to it.
-fn Game.go_to(edit self, is_wanted: fn(Call) -> Bool) -> Call {
-  while not @app.day.calls().any(is_wanted) {
-    expect not @app.day.is_over()
-    @wait(1)
-  }
-
-  call = @app.day.calls().filter(is_wanted)[0]
-  while @app.day.seller.chosen_seat() != call.seat {
-    from = @app.day.chosen_call()?.position else @app.day.seller.position
-    @press(if call.position > from { "\x1b[C" } else { "\x1b[D" })
-  }
-
-  while @app.day.chosen_call()?.position != @app.day.seller.position { @wait(1) }
-  call
-}
-
-fn Game.go_to_first_caller(edit self) -> Call { @go_to(call => call.handoff == :bag) }
-
 // On this day, someone soon holds up a fifty, and its change is more than her whole float.
 const day_of_a_fifty = 3
 
@@ -203,7 +184,7 @@ test "change stays set aside for a passenger whose bus has gone for the day" {
   game.press("  ")
   while game.app.day.traffic.light_number < 6 { game.app.day.tick() }
 
-  entry = "You owe {call.order.name} ₵2 · {call.seat.route.sign} bus, gone for the day"
+  entry = "You owe {call.order.name} ₵2 · {call.seat.route.sign} bus, back tomorrow"
   while not game.app.day.is_over() {
     expect game.screen().contains("{entry} · ₵2 set aside")
     expect game.screen().contains("Pouch  (1)×4    (2)×4    [5]×3    [10]×1   [20]×0   [50]×0")
@@ -232,9 +213,9 @@ test "the day ends with the takings, tomorrow's customers and what's unfinished"
     "Tomorrow    1 customer will look for you",
     "♥",
     "Unfinished  2 exchanges: you owe ₵4, and are owed ₵3",
-    "You owe Kojo ₵4 · Kaneshie bus, gone for the day · ₵4 set aside",
-    "Korkor owes you ₵3 · Achimota bus, gone for the day · ₵2 set aside",
-    "n new game   r this day again   ↑ ↓ scroll   q quit",
+    "You owe Kojo ₵4 · Kaneshie bus, back tomorrow · ₵4 set aside",
+    "Korkor owes you ₵3 · Achimota bus, back tomorrow · ₵2 set aside",
+    "t tomorrow   n new game   r this day again   ↑ ↓ scroll   q quit",
   ]
 }
 

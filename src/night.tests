@@ -1,0 +1,128 @@
+// What carries over from one day to the next, and what starts again.
+import ./game { Game }
+import ./units { second }
+
+const float = "Pouch (1)×4 (2)×5 [5]×2 [10]×1 [20]×0 [50]×0"
+const after_bright = "Pouch (1)×4 (2)×4 [5]×3 [10]×1 [20]×0 [50]×0"
+
+test "t starts the next day at light 1, with the same pouch, and no takings or hearts" {
+  var game = Game.with_bright(3)
+  expect game.lines()[0].ends_with("♥ 1 Takings ₵3")
+  game.skip_to_tomorrow()
+  lines = game.lines()
+  expect lines[0].starts_with("Light 1 of 6 RED 40s") and lines[0].ends_with("♥ 0 Takings ₵0")
+  expect lines.has(after_bright)
+}
+
+test "tomorrow's number is one higher, and 0 follows the largest" {
+  largest = Int.max_value()
+  (today, tomorrow) = each((1, 2), (-1, 0), (largest - 1, largest), (largest, 0))
+  var game = Game.new(today)
+  game.skip_to_tomorrow()
+  game.skip_to_dusk()
+  expect game.lines().any(line => " {line}".ends_with(" Day {tomorrow}"))
+}
+
+test "t does nothing before dusk" {
+  light_number = each(1, 6)
+  var game = Game.with_bright(3)
+  while game.app.day.traffic.light_number < light_number { game.app.day.tick() }
+  if each(false, true) {
+    while game.app.day.traffic.light is :red(_) { game.app.day.tick() }
+  }
+
+  game.press(each("", "p", "?"))
+  before = game.screen()
+  game.press("t")
+  expect game.screen() == before and game.app.day_number == 1
+}
+
+test "change that's owed at dusk is handed over in the morning, and wins the customer" {
+  var game = Game.with_bright(2)
+  game.skip_to_dusk()
+  expect game.lines().has("You began with ₵34, and now hold ₵39.")
+  expect game.lines().has("You owe Bright ₵2 · Lapaz bus, back tomorrow · ₵2 set aside")
+
+  game.press("t")
+  expect game.lines().has(after_bright)
+  expect game.go_to(call => call.order.name == "Bright").handoff == :change
+  expect game.app.day.traffic.light_number == 1 and not game.screen().contains("★")
+  _ = game.serve(1, call => call.order.name == "Bright")
+
+  game.skip_to_dusk()
+  lines = game.lines()
+  expect lines.has("Takings ₵0 for 0 bags") and lines.has("Tomorrow 1 customer will look for you")
+  expect lines.has("Unfinished None. Everyone is square.")
+}
+
+test "whoever is in the book calls whenever their bus stops, day after day" {
+  (left_at, lights) = each((5, [1, 3, 5]), (6, [2, 4, 6]))
+  var game = Game.new(1)
+  while game.app.day.traffic.light_number < left_at { game.app.day.tick() }
+  left = game.serve(each(1, 2), call => call.order.change_due() == 2)
+  for _ in 0..2 {
+    game.skip_to_tomorrow()
+    expect game.lights_with(call => call.seat == left.seat and call.order == left.order) == lights
+  }
+}
+
+test "an unpaid bag counts on the day that it's paid for, and wins its buyer only if it was prompt" {
+  (seconds, hearts) = each((0, 1), (8, 0))
+  var game = Game.new(1)
+  seat = game.go_to_first_caller().seat
+  game.wait(seconds * second)
+  _ = game.serve(1, call => call.seat == seat)
+  game.skip_to_dusk()
+  expect game.lines().has("Takings ₵0 for 0 bags")
+
+  game.press("t")
+  _ = game.serve(2, call => call.seat == seat)
+  expect game.lines()[0].ends_with("♥ {hearts} Takings ₵3")
+}
+
+test "a debt that she can't change is still marked the next day" {
+  var game = Game.new(3)
+  ato = game.go_to(call => call.order.name == "Ato")
+  expect ato.seat.route == :circle and ato.order.bags == 3 and ato.order.payment.value() == 50
+  game.press("o ")
+  game.skip_to_tomorrow()
+  expect game.lines().has("Book You owe Ato ₵41 · Circle bus, here now")
+  _ = game.go_to(call => call.seat == ato.seat)
+  expect game.screen().contains("✗ can't make ₵41")
+
+  morning = copy game.app.day
+  expect game.lights_with(call => call.order == ato.order and morning.is_marked(call)) == [1, 3, 5]
+  expect game.lines().has("You owe Ato ₵41 · Circle bus, back tomorrow")
+}
+
+// Makes two sales and begins a third, and returns the screen after each, and then the report.
+fn Game.screens_of_a_try(edit self) -> List<Text> {
+  var screens: List<Text> = [@screen()]
+  for handoffs in [3, 3, 1] {
+    _ = @serve(handoffs, call => call.order.change_due() <= 4)
+    screens.push(@screen())
+  }
+
+  @skip_to_dusk()
+  screens + [@screen()]
+}
+
+test "r replays the day from its own morning, and leaves nothing of the last try" {
+  var game = Game.with_bright(2)
+  game.skip_to_tomorrow()
+  first_try = game.screens_of_a_try()
+  for _ in 0..2 {
+    game.press("r")
+    expect game.screens_of_a_try() == first_try
+  }
+}
+
+test "n starts afresh" {
+  var game = Game.with_bright(2)
+  game.skip_to_tomorrow()
+  game.skip_to_dusk()
+  game.press("n")
+  expect game.lines().has(float) and game.lines().has("Book Nothing is owed.")
+  var fresh = Game.new(game.app.day_number)
+  expect game.screens_of_a_try() == fresh.screens_of_a_try()
+}
