@@ -5,8 +5,9 @@ import ./day { Day }
 pub type Page = guide | selling | paused
 
 pub data App {
-  day_number: Int,  // This seeds the day's traffic and its passengers.
-  morning: Day,     // The day as it began.
+  day_number: Int,        // This seeds the day's traffic and its passengers.
+  days_played: Size = 1,  // This includes today.
+  morning: Day,           // The day as it began.
   day: Day,
   page: Page,
 }
@@ -18,6 +19,7 @@ pub fn App.new(day_number: Int, page: Page) -> App {
 
 pub fn App.start_tomorrow(edit self) {
   @day_number = if @day_number == Int.max_value() { 0 } else { @day_number + 1 }
+  @days_played += 1
   @morning = @day.next_morning(@day_number)
   @day = @morning
 }

@@ -52,6 +52,7 @@ test "change that's owed at dusk is handed over in the morning, and wins the cus
   game.skip_to_dusk()
   lines = game.lines()
   expect lines.has("Takings ₵0 for 0 bags") and lines.has("Tomorrow 1 customer will look for you")
+  expect lines.has("You began with ₵39, and now hold ₵37.") and lines.has("₵3 over 2 days")
   expect lines.has("Unfinished None. Everyone is square.")
 }
 
@@ -92,7 +93,9 @@ test "a debt that she can't change is still marked the next day" {
 
   morning = copy game.app.day
   expect game.lights_with(call => call.order == ato.order and morning.is_marked(call)) == [1, 3, 5]
-  expect game.lines().has("You owe Ato ₵41 · Circle bus, back tomorrow")
+  lines = game.lines()
+  expect lines.has("You began with ₵84, and now hold ₵84.") and lines.has("₵9 over 2 days")
+  expect lines.has("You owe Ato ₵41 · Circle bus, back tomorrow")
 }
 
 // Makes two sales and begins a third, and returns the screen after each, and then the report.

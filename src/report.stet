@@ -1,16 +1,17 @@
 // The screen that ends the day.
 import extra/term_ui as ui
 import extra/tui { Style }
+import ./app { App }
 import ./book
-import ./day { Day }
 import ./look { cedis, faint, fond, good, strong, urgent }
 import ./till { Till, bag_price }
 
-pub fn show(day: Day, day_number: Int) {
+pub fn show(app: App) {
+  day = app.day
   ui.column(height: :fill, gap: 1, padding: (2, 1), () => {
     ui.column(() => {
-      heading(day_number)
-      section("Takings", good, () => takings(day.till))
+      heading(app.day_number)
+      section("Takings", good, () => takings(app))
     })
 
     section("Tomorrow", fond, () => tomorrow(day.regulars))
@@ -44,10 +45,14 @@ fn section(title: Str, style: Style, content: fn()) {
   })
 }
 
-fn takings(till: Till) {
+fn takings(app: App) {
+  till = app.day.till
   bags = (till.takings / bag_price).with_noun("bag", "bags")
   ui.label("{cedis(till.takings)} for {bags}", style: strong)
-  ui.label("You began with {cedis(till.float)}, and now hold {cedis(till.held())}.")
+  ui.label("You began with {cedis(app.morning.till.held())}, and now hold {cedis(till.held())}.")
+  if app.days_played > 1 {
+    ui.label("{cedis(till.total_takings())} over {app.days_played} days")
+  }
 }
 
 fn tomorrow(regulars: Size) {

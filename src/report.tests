@@ -48,3 +48,16 @@ test "a number of up to five digits ends the report's first line" {
   expect lines[..4]
     == ["", "  {sentence}{"Day {number}".pad_start(21)}", "", "  Takings     ₵0 for 0 bags"]
 }
+
+test "from the second day on, the report adds up the takings of all the days" {
+  var game = Game.new(1), total = 0, held = 34
+  for days in 1..=4 {
+    total += game.serve(3, call => call.order.change_due() <= 2).order.cost()
+    game.skip_to_dusk()
+    expect game.lines().has("You began with ₵{held}, and now hold ₵{34 + total}.")
+    expect game.lines().filter(line => line.contains(" over ")).join("")
+      == if days == 1 { "" } else { "₵{total} over {days} days" }
+    held = 34 + total
+    game.press("t")
+  }
+}
