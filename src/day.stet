@@ -1,7 +1,7 @@
 // One day at the roadside, a tick at a time.
 import random { Rng }
 import ./cash { Cash }
-import ./passengers { Passengers, has_distinct_names, name_at }
+import ./passengers { Passengers, Visit, has_distinct_names, name_at }
 import ./routes { Seat }
 import ./seller { Direction, Handing, Request, Seller, can_get_to }
 import ./till { Handoff, Order, Till, bag_price, has_same_other_tabs, is_one_handoff }
@@ -22,7 +22,6 @@ pub type Day {
   pub readonly passengers: Passengers,
   pub readonly seller: Seller = Seller.new(),
   pub readonly till: Till,
-  pub readonly regulars: Size = 0,  // The customers who will look for her tomorrow.
   latest_news: News? = none,
 }
   // Nothing about a sale changes while she's in the middle of one of its handoffs.
@@ -52,6 +51,9 @@ pub fn Day.new(seed: Int) -> Day {
 }
 
 pub fn Day.is_over(self) -> Bool { @traffic.light is :dusk }
+
+// The number of customers who will look for her tomorrow.
+pub fn Day.hearts(self) -> Size { @passengers.won_over.size }
 
 pub fn Day.next_morning(self, seed: Int) -> Day {
   require @is_over()
@@ -349,7 +351,6 @@ fn Day.finish_handoff(edit self, call: Call) {
 }
 
 fn Day.finish_sale(edit self, call: Call, change: Cash) {
-  is_won_over = @passengers.is_won_over(call.seat)
-  if is_won_over { @regulars += 1 }
-  @latest_news = :sold(call.order, change, is_won_over)
+  @latest_news = :sold(call.order, change, @passengers.is_won_over(call.seat))
+  @passengers.see_off(Visit { seat: call.seat, light_number: @traffic.light_number }, call.order)
 }

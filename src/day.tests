@@ -235,28 +235,28 @@ fn paid_after(ticks: Int) -> (Day, Seat) {
 }
 
 test "a customer will look for her tomorrow if she came within eight seconds, and finished" {
-  (ticks, regulars) = each((8 * second - 1, 1), (8 * second, 0))
+  (ticks, hearts) = each((8 * second - 1, 1), (8 * second, 0))
   var day = paid_after(ticks).0
-  expect day.regulars == 0
+  expect day.hearts() == 0
   _ = day.hand_over()
-  expect day.till.tabs.is_empty() and day.regulars == regulars
+  expect day.till.tabs.is_empty() and day.hearts() == hearts
 }
 
 test "so will one whose change she kept until their bus came back" {
   var (day, seat) = paid_after(12 * second)
   while day.traffic.light_number < 2 { day.tick() }
   _ = day.go_to(call => call.seat == seat)
-  expect day.regulars == 0
+  expect day.hearts() == 0
   _ = day.hand_over()
-  expect day.regulars == 1
+  expect day.hearts() == 1
 }
 
 test "so will one who paid exactly" {
   var day = Day.new(1)
   call = day.go_to(call => call.order.change_due() == 0)
-  expect day.hand_over() > 0 and day.regulars == 0
+  expect day.hand_over() > 0 and day.hearts() == 0
   expect day.hand_over() > 0
-    and day.regulars == 1
+    and day.hearts() == 1
     and day.news() == :sold(call.order, Cash {}, true)
 }
 
@@ -268,5 +268,5 @@ test "one who waited, and then rode off without paying, isn't won over by paying
   while day.traffic.light_number < 2 { day.tick() }
   _ = day.go_to(call => call.seat == seat)
   expect day.hand_over() > 0 and day.hand_over() > 0
-  expect day.till.tabs.is_empty() and day.regulars == 0
+  expect day.till.tabs.is_empty() and day.hearts() == 0
 }

@@ -59,7 +59,7 @@ fn expected_change(change: Cash) -> Text {
 
 fn check_roadside(lines: [Text], today: Day) {
   expect lines[0].starts_with("Light {today.traffic.light_number} of 6 ")
-  expect lines[0].ends_with("♥ {today.regulars} Takings ₵{today.till.takings}")
+  expect lines[0].ends_with("♥ {today.hearts()} Takings ₵{today.till.takings}")
 
   [ones, twos, fives, tens, twenties, fifties] = today.till.pouch.counts
   expect lines.has(
@@ -91,7 +91,7 @@ fn check_report(lines: [Text], today: Day) {
   takings = today.till.takings
   expect lines.has("Takings ₵{takings} for {takings / 3} bags")
   expect lines.has("You began with ₵34, and now hold ₵{34 + takings + debts}.")
-  expect lines.has("Tomorrow {today.regulars} customers will look for you")
+  expect lines.has("Tomorrow {today.hearts()} customers will look for you")
   expect lines.has("Unfinished {tabs.size} exchanges: you owe ₵{debts}, and are owed ₵{unpaid}")
   expect book_on(lines) == expected_book(today)
 }

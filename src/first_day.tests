@@ -33,7 +33,7 @@ test "with random keys, a first day has the same calls and takings, whatever the
       }
 
       today.tick()
-      add_to(edit checksum, "{today.till.takings} {today.till.pouch.counts} {today.regulars}")
+      add_to(edit checksum, "{today.till.takings} {today.till.pouch.counts} {today.hearts()}")
       for call in today.calls() {
         add_to(edit checksum, "{call.position} {call.order.bags} {call.order.payment}")
       }

@@ -101,3 +101,8 @@ test "with a bag passed to every caller, the report lists every seat's name once
   names = names_in_report(each(1..=4), 6)
   expect names.size == 28 and Set.of(names).size == 28
 }
+
+test "once Bright is won over, no stranger has that name for the rest of the day" {
+  var game = Game.with_bright(3)
+  expect game.lights_with(call => call.order.name == "Bright").is_empty()
+}

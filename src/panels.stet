@@ -16,7 +16,7 @@ pub fn header(day: Day) {
     ui.label("Light {day.traffic.light_number} of {lights_in_a_day}", style: strong)
     countdown(day.traffic.light)
     ui.spacer()
-    ui.label("♥ {day.regulars}", style: fond)
+    ui.label("♥ {day.hearts()}", style: fond)
     ui.label("Takings {cedis(day.till.takings)}", style: strong)
   })
 }

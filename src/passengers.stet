@@ -2,7 +2,7 @@
 import random { Rng }
 import ./cash { Cash, Piece }
 import ./routes { Seat }
-import ./till { Bags, Order, Till }
+import ./till { Bags, Order, Till, most_bags }
 import ./traffic { Traffic }
 import ./units { second }
 
@@ -40,13 +40,34 @@ const names = (
     + "Araba Ebo Serwaa Osei Gifty Prosper Mercy Samuel Comfort Bright Vida Isaac Mansa Ato Hawa Fuseini"
 ).words().map(name => Text(name))
 
+// These are for when all of the usual names are in use. Putting them in that list would change who
+// calls on every numbered day.
+const spare_names = (
+  "Kobina Kwabena Akua Aba Ekua Esther Grace Joseph Daniel Felicia Agnes Janet Eric Frank "
+    + "Linda Lydia Martha Moses Peter Rita Ruth Seth Stella Victor Abla Afi Adzo Akpene Delali "
+    + "Enyonam Etornam Kafui Kekeli Komla Kossi Senyo Sefako Yayra Adjei Adoley Ayele Ayitey "
+    + "Dedei Kai Lamiley Odartey Okailey Tettey Abiba Adisa Asana Azara Fati Habiba Iddrisu "
+    + "Memuna Rahim Salifu Seidu Sule Yakubu Adoma Afriyie Agyei Boakye Boateng Gyamfi Konadu "
+    + "Nana Opoku Owusu Pokua"
+).words().map(name => Text(name))
+
+// A window, at one of the day's lights.
+pub data Visit { seat: Seat, light_number: Int }
+
+// A customer who will look for her, and the bags that they'll want.
+pub data Regular { name: Text, bags: Bags }
+
 pub type Passenger =
   | calling(order: Order, waited: Int)
   | given_up
   // They have their chips, though the till may still have a tab for them.
   | served(is_won_over: Bool)
 
-pub type Passengers { by_seat: Map<Seat, Passenger> = Map(), next_name: Size }
+pub type Passengers {
+  by_seat: Map<Seat, Passenger> = Map(),
+  pub readonly won_over: Map<Visit, Regular> = Map(),  // Tomorrow's regulars.
+  next_name: Size,
+}
 
 pub fn Passengers.new(edit rng: Rng) -> Passengers {
   Passengers { next_name: rng.below(names.size) }
@@ -88,6 +109,13 @@ pub fn Passengers.serve(edit self, seat: Seat) {
 
 // Whether this passenger will look for her tomorrow, once their exchange is finished.
 pub fn Passengers.is_won_over(self, seat: Seat) -> Bool { @at(seat) == :served(true) }
+
+// Call this as an exchange is finished. A customer who's won over will be back for one bag more.
+pub fn Passengers.see_off(edit self, visit: Visit, order: Order) {
+  if @is_won_over(visit.seat) {
+    @won_over[visit] = Regular { name: order.name, bags: min(order.bags + 1, most_bags) }
+  }
+}
 
 // Nobody gives up while she's `attending` to them, and a passenger with a tab keeps their seat.
 pub fn Passengers.tick(edit self, traffic: Traffic, till: Till, attending: Seat?, edit rng: Rng) {
@@ -155,10 +183,12 @@ fn Passengers.next_free_name(edit self, till: Till) -> Text {
     if not @is_name_in_use(name, till) { return name }
   }
 
-  panic("there are more names than seats")
+  spare_names.first_where(name => not @is_name_in_use(name, till))
+    else panic("there are more names than seats and regulars")
 }
 
 fn Passengers.is_name_in_use(self, name: Str, till: Till) -> Bool {
   till.tabs.any((_, tab) => tab.order.name == name)
     or @by_seat.any((_, passenger) => passenger is :calling(order, _) and order.name == name)
+    or @won_over.any((_, regular) => regular.name == name)
 }

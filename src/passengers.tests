@@ -36,7 +36,15 @@ test "a window calls once at a light, and gives up after sixteen seconds" {
 
 const seats = Route.all.flat_map(route => route.seats())
 
-test "there are more names than seats" { expect Set.of(names).size > seats.size }
+const visits = [1, 2, 3, 4, 5, 6].flat_map(light_number => {
+  seats.filter(seat => seat.route.stops_at(light_number)).map(seat => Visit { seat, light_number })
+})
+
+test "there are more names than seats and regulars, and each fits in a bubble" {
+  all_names = names + spare_names
+  expect Set.of(all_names).size == all_names.size and all_names.size > seats.size + visits.size
+  expect all_names.all(name => name.char_count() <= 7)
+}
 
 fn order_of(name: Str) -> Order { Order { name, bags: 1, payment: Cash.of([:five]) } }
 
@@ -63,6 +71,30 @@ test "a name is found when every other seat is in the book, under the names that
   }
 
   expect passengers.next_free_name(till) == names[(next_name + seats.size - 1) % names.size]
+}
+
+test "the name of someone who's won over is skipped, and any other customer's is free again" {
+  is_won_over = each(false, true)
+  by_seat = Map.of_pairs([(visits[0].seat, Passenger.served(is_won_over))])
+  var passengers = Passengers { by_seat, next_name: 0 }
+  passengers.see_off(visits[0], order_of("Ama"))
+  expect passengers.next_free_name(Till.new(Cash {})) == if is_won_over { "Kofi" } else { "Ama" }
+}
+
+test "a name is found for every visit of the day, with every seat in the book as well" {
+  var passengers = Passengers { next_name: each(0, 47) }, till = Till.new(Cash {})
+  var given = List<Text>()
+  for seat in seats {
+    given.push(passengers.next_free_name(till))
+    till.pass_bag(seat, order_of(given[given.size - 1]))
+  }
+
+  for visit in visits {
+    given.push(passengers.next_free_name(till))
+    passengers.won_over[visit] = Regular { name: given[given.size - 1], bags: 2 }
+  }
+
+  expect Set.of(given).size == 28 + 84 and Set.of(given[..48]) == Set.of(names)
 }
 
 // The calls of a first red, and the ticks at which they began, while every seat of the other buses

@@ -14,7 +14,7 @@ pub fn show(app: App) {
       section("Takings", good, () => takings(app))
     })
 
-    section("Tomorrow", fond, () => tomorrow(day.regulars))
+    section("Tomorrow", fond, () => tomorrow(day.hearts()))
     section("Unfinished", urgent, () => unfinished(day.till))
     book.in_full(day)
   })
@@ -55,9 +55,9 @@ fn takings(app: App) {
   }
 }
 
-fn tomorrow(regulars: Size) {
-  ui.label("{regulars.with_noun("customer", "customers")} will look for you", style: strong)
-  if regulars > 0 { ui.text("♥ ".repeat(regulars), style: fond) }
+fn tomorrow(hearts: Size) {
+  ui.label("{hearts.with_noun("customer", "customers")} will look for you", style: strong)
+  if hearts > 0 { ui.text("♥ ".repeat(hearts), style: fond) }
 }
 
 fn unfinished(till: Till) {

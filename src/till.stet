@@ -5,8 +5,9 @@ import ./change { make_change }
 import ./routes { Seat }
 
 pub const bag_price = 3
+pub const most_bags = 3
 
-pub type Bags = Int where 1 <= it <= 3
+pub type Bags = Int where 1 <= it <= most_bags
 
 // What a passenger wants, and the money that they hold up for it.
 pub data Order { name: Text, bags: Bags, payment: Cash } where payment.value() >= bags * bag_price
