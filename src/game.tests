@@ -78,6 +78,10 @@ pub fn Game.with_bright(handoffs: Int) -> Game {
   game
 }
 
+pub fn Game.skip_to_light(edit self, light_number: Int) {
+  while @app.day.traffic.light_number < light_number { @app.day.tick() }
+}
+
 // Lets the rest of the day pass, and returns the lights at which a call of this kind was made.
 pub fn Game.lights_with(edit self, is_wanted: fn(Call) -> Bool) -> List<Int> {
   var lights = List<Int>()

@@ -26,7 +26,7 @@ test "tomorrow's number is one higher, and 0 follows the largest" {
 test "t does nothing before dusk" {
   light_number = each(1, 6)
   var game = Game.with_bright(3)
-  while game.app.day.traffic.light_number < light_number { game.app.day.tick() }
+  game.skip_to_light(light_number)
   if each(false, true) {
     while game.app.day.traffic.light is :red(_) { game.app.day.tick() }
   }
@@ -59,7 +59,7 @@ test "change that's owed at dusk is handed over in the morning, and wins the cus
 test "whoever is in the book calls whenever their bus stops, day after day" {
   (left_at, lights) = each((5, [1, 3, 5]), (6, [2, 4, 6]))
   var game = Game.new(1)
-  while game.app.day.traffic.light_number < left_at { game.app.day.tick() }
+  game.skip_to_light(left_at)
   left = game.serve(each(1, 2), call => call.order.change_due() == 2)
   for _ in 0..2 {
     game.skip_to_tomorrow()

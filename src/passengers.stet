@@ -60,11 +60,22 @@ pub data Regular { name: Text, bags: Bags }
 pub type Passenger =
   | calling(order: Order, waited: Int)
   | given_up
+  // A regular who's calling. They wait until their bus leaves.
+  | regular(Order)
   // They have their chips, though the till may still have a tab for them.
   | served(is_won_over: Bool)
 
+// What they're calling for, if they have yet to get their chips.
+fn Passenger.order(self) -> Order? {
+  match self {
+    :calling(order, _) | :regular(order) => order
+    :given_up | :served(_) => none
+  }
+}
+
 pub type Passengers {
   by_seat: Map<Seat, Passenger> = Map(),
+  pub readonly expected: Map<Visit, Regular> = Map(),  // Today's regulars who are yet to roll in.
   pub readonly won_over: Map<Visit, Regular> = Map(),  // Tomorrow's regulars.
   next_name: Size,
 }
@@ -73,9 +84,9 @@ pub fn Passengers.new(edit rng: Rng) -> Passengers {
   Passengers { next_name: rng.below(names.size) }
 }
 
-// Only those in the book keep their seats overnight.
+// Those in the book keep their seats overnight, and those who were won over become regulars.
 pub fn Passengers.next_morning(self, till: Till, edit rng: Rng) -> Passengers {
-  var morning = Passengers { ..Passengers.new(edit rng), by_seat: @by_seat }
+  var morning = Passengers { ..Passengers.new(edit rng), by_seat: @by_seat, expected: @won_over }
   morning.by_seat.retain((seat, _) => till.tabs.has(seat))
   morning
 }
@@ -83,9 +94,7 @@ pub fn Passengers.next_morning(self, till: Till, edit rng: Rng) -> Passengers {
 // This is none for a passenger who hasn't called.
 pub fn Passengers.at(self, seat: Seat) -> Passenger? { @by_seat.get(seat) }
 
-pub fn Passengers.order_at(self, seat: Seat) -> Order? {
-  if @at(seat) is some(:calling(order, _)) { order } else { none }
-}
+pub fn Passengers.order_at(self, seat: Seat) -> Order? { (try @at(seat)).order() }
 
 // The name of whoever is in the book for this seat, or else is calling from it.
 pub spec fn name_at(passengers: Passengers, till: Till, seat: Seat) -> Text? {
@@ -104,7 +113,7 @@ pub spec fn has_distinct_names(passengers: Passengers, till: Till) -> Bool {
 
 pub fn Passengers.serve(edit self, seat: Seat) {
   is_prompt = @at(seat) is some(:calling(_, waited)) and waited < prompt_ticks
-  @by_seat[seat] = :served(is_prompt)
+  @by_seat[seat] = :served(is_prompt or @at(seat) is some(:regular(_)))
 }
 
 // Whether this passenger will look for her tomorrow, once their exchange is finished.
@@ -161,16 +170,36 @@ pub fn Passengers.tick(edit self, traffic: Traffic, till: Till, attending: Seat?
 
     invariant if has_distinct_names(old self, till) { has_distinct_names(self, till) }
 
-    if not @by_seat.has(seat) and rng.below(quiet_ticks) == 0 {
-      @by_seat[seat] = :calling(@new_order(till, edit rng), 0)
-    }
+    @invite_call(Visit { seat, light_number: traffic.light_number }, till, edit rng)
   }
 }
 
+// A regular has one chance, as their bus rolls in, and is lost if someone else holds the window.
+fn Passengers.invite_call(edit self, visit: Visit, till: Till, edit rng: Rng) {
+  expected = @expected.swap_remove(visit)
+  if @by_seat.has(visit.seat) { return }
+
+  if expected is some(regular) {
+    @by_seat[visit.seat] = :regular(regular.order(edit rng))
+  } else if rng.below(quiet_ticks) == 0 {
+    @by_seat[visit.seat] = :calling(@new_order(till, edit rng), 0)
+  }
+}
+
+fn Regular.order(self, edit rng: Rng) -> Order {
+  (_, payment) = pick_offer(offers.filter(offer => offer.0 == @bags), edit rng)
+  Order { name: @name, bags: @bags, payment }
+}
+
 fn Passengers.new_order(edit self, till: Till, edit rng: Rng) -> Order {
-  pick = rng.weighted(offers.map(offer => offer.2)) else panic("the offers have weights")
-  (bags, payment, _) = offers[pick]
-  Order { name: @next_free_name(till), bags, payment: Cash.of(payment) }
+  (bags, payment) = pick_offer(offers, edit rng)
+  Order { name: @next_free_name(till), bags, payment }
+}
+
+fn pick_offer(choices: [(Bags, List<Piece>, F64)], edit rng: Rng) -> (Bags, Cash) {
+  pick = rng.weighted(choices.map(offer => offer.2)) else panic("the offers have weights")
+  (bags, payment, _) = choices[pick]
+  (bags, Cash.of(payment))
 }
 
 // The names come round in turn, skipping those that are in use.
@@ -189,6 +218,7 @@ fn Passengers.next_free_name(edit self, till: Till) -> Text {
 
 fn Passengers.is_name_in_use(self, name: Str, till: Till) -> Bool {
   till.tabs.any((_, tab) => tab.order.name == name)
-    or @by_seat.any((_, passenger) => passenger is :calling(order, _) and order.name == name)
+    or @by_seat.any((_, passenger) => passenger.order() is some(order) and order.name == name)
+    or @expected.any((_, regular) => regular.name == name)
     or @won_over.any((_, regular) => regular.name == name)
 }

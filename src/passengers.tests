@@ -97,6 +97,31 @@ test "a name is found for every visit of the day, with every seat in the book as
   expect Set.of(given).size == 28 + 84 and Set.of(given[..48]) == Set.of(names)
 }
 
+test "a regular's name is skipped while they're expected or calling, and is free if they're lost" {
+  expected = Map.of_pairs([(visits[0], Regular { name: "Ama", bags: 2 })])
+  var passengers = Passengers { expected, next_name: 0 }, rng = random.new(1)
+  till = Till.new(Cash {})
+  (is_held, has_rolled_in) = (each(false, true), each(false, true))
+  if is_held { passengers.serve(visits[0].seat) }
+  if has_rolled_in { passengers.invite_call(visits[0], till, edit rng) }
+  expect passengers.next_free_name(till) == if is_held and has_rolled_in { "Ama" } else { "Kofi" }
+}
+
+test "a regular holds up what any caller might for that many bags, and as often" {
+  bags = each(2, 3)
+  var rng = random.new(1), drawn = Map<Cash, Int>()
+  for _ in 0..10_000 {
+    drawn.increment(Regular { name: "Ama", bags }.order(edit rng).payment)
+  }
+
+  usual = offers.filter(offer => offer.0 == bags)
+  expect drawn.size == usual.size
+  for (_, payment, weight) in usual {
+    share = F64(drawn[Cash.of(payment)]) / 10_000.0
+    expect (share - weight / usual.sum(offer => offer.2)).abs() < 0.02
+  }
+}
+
 // The calls of a first red, and the ticks at which they began, while every seat of the other buses
 // is in the book under one of these names.
 fn first_calls(seed: Int, names_in_book: [Text]) -> List<(Int, Seat, Order)> {

@@ -104,7 +104,7 @@ fn draw_bus(edit frame: Frame, camera: Camera, bus: Bus, riders: Passengers) {
       some(:served(true)) => (" ♥‿♥ ", fond)
       some(:served(false)) => (" ^‿^ ", plain)
       some(:given_up) => (" -_- ", faint)
-      some(:calling(_, _)) | none => ("  o  ", faint)
+      some(:calling(_, _)) | some(:regular(_)) | none => ("  o  ", faint)
     }
 
     put_centered(edit frame, camera.column(bus.position(seat)), window_row, face, style)
@@ -148,6 +148,8 @@ fn draw_call(edit frame: Frame, camera: Camera, day: Day, call: Call) {
     }
 
     if waited % 16 >= 8 { arms = "_o/" }
+  } else if day.passengers.at(call.seat) is some(:regular(_)) {
+    frame.put(middle, roof_row - 1, "★", fond)
   }
 
   put_centered(edit frame, middle, window_row, arms, style)

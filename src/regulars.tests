@@ -1,0 +1,170 @@
+// The customers who are won over on one day, and come back on the next.
+import ./day { Call }
+import ./game { Game }
+import ./routes { Seat }
+import ./units { cell, second }
+
+fn is_bright(call: Call) -> Bool { call.order.name == "Bright" }
+
+// The morning of day 2, after a sale to Bright and nobody else.
+fn expecting_bright() -> Game {
+  var game = Game.with_bright(3)
+  game.skip_to_dusk()
+  expect game.lines().has("You began with ₵34, and now hold ₵37.")
+  expect game.lines().has("Tomorrow 1 customer will look for you")
+  game.press("t")
+  game
+}
+
+fn brights_seat() -> Seat { Game.new(1).go_to_first_caller().seat }
+
+// What's drawn between a caller's bubble and their bus, where a stranger has a heart and a timer.
+fn Game.sign_over(edit self, seat: Seat) -> Text {
+  @session.resize((260, 24))  // The whole road fits, at a cell to a column.
+  window = (@app.day.traffic.position(seat) else panic("that bus is away")) / cell
+  row = @screen().lines()[6].pad_end(260).char_list()
+  @session.resize((80, 24))
+  Text(row[window - 3..window + 4].map(character => "{character}").join("").trim())
+}
+
+// Lets the rest of the day pass, and returns the lights at which a ★ was anywhere on the road.
+fn Game.lights_with_a_star(edit self) -> List<Int> {
+  var lights = List<Int>()
+  @session.resize((260, 24))
+  while not @app.day.is_over() {
+    if @screen().contains("★") { lights.push_unique(@app.day.traffic.light_number) }
+    for _ in 0..second { @app.day.tick() }
+  }
+
+  @session.resize((80, 24))
+  lights
+}
+
+fn Game.wait_for_red(edit self, seconds_left: Int) {
+  while @app.day.traffic.light != :red(seconds_left * second) { @app.day.tick() }
+}
+
+test "a regular calls with a ★ from when their bus has rolled in until it has left" {
+  var game = expecting_bright()
+  seat = brights_seat()
+  while not game.app.day.traffic.seats_at_curb().has(seat) {
+    expect game.app.day.call_at(seat) is none
+    game.app.day.tick()
+  }
+
+  order = game.app.day.call_at(seat)?.order else panic("nobody is calling")
+  expect order.name == "Bright" and order.bags == 2 and game.sign_over(seat) == "★"
+  game.wait_for_red(1)
+  expect game.sign_over(seat) == "★"
+  while game.app.day.traffic.bus(seat.route) is not none {
+    expect game.app.day.call_at(seat)?.order == order
+    game.app.day.tick()
+  }
+}
+
+test "a regular who never gets a bag is lost" {
+  var game = expecting_bright()
+  expect game.lights_with_a_star() == [1]
+  lines = game.lines()
+  expect lines[0].ends_with(" Day 2") and lines.has("You began with ₵37, and now hold ₵37.")
+  expect lines.has("₵3 over 2 days") and lines.has("Tomorrow 0 customers will look for you")
+  game.press("t")
+  expect game.lights_with_a_star().is_empty()
+}
+
+test "a regular is won over again however late, and wants one bag more" {
+  var game = expecting_bright()
+  game.wait_for_red(10)
+  _ = game.serve(3, is_bright)
+  game.skip_to_dusk()
+  lines = game.lines()
+  expect lines.has("Takings ₵6 for 2 bags") and lines.has("₵9 over 2 days")
+  expect lines.has("Tomorrow 1 customer will look for you")
+
+  game.press("t")
+  call = game.go_to(is_bright)
+  expect game.app.day.traffic.light_number == 1 and call.seat == brights_seat()
+  expect call.order.bags == 3 and game.sign_over(call.seat) == "★"
+}
+
+test "a regular never wants more than three bags" {
+  var game = Game.new(1)
+  first = game.serve(3, call => call.order.bags == 3 and call.order.change_due() <= 1)
+  game.skip_to_tomorrow()
+  expect game.go_to(call => call.order.name == first.order.name).order.bags == 3
+}
+
+test "a regular comes at the light at which the exchange was finished" {
+  var game = Game.with_bright(1)
+  game.skip_to_dusk()
+  expect game.lines().has("Takings ₵0 for 0 bags")
+  game.press("t")
+  game.skip_to_light(3)
+  _ = game.serve(2, is_bright)
+  game.skip_to_dusk()
+  expect game.lines().has("Takings ₵3 for 1 bag")
+
+  game.press("t")
+  var waiting = copy game.app.day
+  while waiting.traffic.light_number < 3 {
+    expect not waiting.calls().any(is_bright)
+    waiting.tick()
+  }
+
+  game.skip_to_light(3)
+  call = game.go_to(is_bright)
+  expect game.app.day.traffic.light_number == 3 and call.seat == brights_seat()
+  expect call.order.bags == 2 and game.sign_over(call.seat) == "★"
+}
+
+test "a regular is lost if someone in the book holds their window, however soon she finishes" {
+  var game = Game.with_bright(3)
+  seat = brights_seat()
+  game.skip_to_light(each(3, 5))
+  later = game.serve(1, call => call.seat == seat)
+  game.skip_to_tomorrow()
+
+  expect game.serve(2, call => call.seat == seat).order == later.order
+  expect game.app.day.traffic.light_number == 1 and game.app.day.till.tabs.is_empty()
+  expect game.app.day.call_at(seat) is none and game.lights_with_a_star().is_empty()
+}
+
+test "a regular who's left in the book has no ★ in the morning, and can still be won over" {
+  var game = expecting_bright()
+  game.wait_for_red(10)
+  seat = game.serve(1, is_bright).seat
+  expect game.sign_over(seat) == ""
+  game.skip_to_dusk()
+  expect game.lines().has("Tomorrow 0 customers will look for you")
+
+  game.press("t")
+  _ = game.go_to(is_bright)
+  expect game.sign_over(seat) == ""
+  _ = game.serve(2, is_bright)
+  game.skip_to_dusk()
+  expect game.lines().has("Tomorrow 1 customer will look for you")
+}
+
+test "r brings back the morning's regulars, and n has none" {
+  var idle = expecting_bright(), game = expecting_bright()
+  morning = game.screen()
+  game.wait_for_red(10)
+  _ = game.serve(3, is_bright)
+  game.skip_to_dusk()
+
+  game.press("r")
+  expect game.screen() == morning
+  expect game.go_to(is_bright).order.bags == 2
+  game.press("t")
+  expect game.app.day_number == 2
+  game.skip_to_dusk()
+  idle.skip_to_dusk()
+  expect game.screen() == idle.screen()
+
+  game.press("r")
+  _ = game.serve(3, is_bright)
+  game.skip_to_dusk()
+  game.press("n")
+  expect game.lines().has("Pouch (1)×4 (2)×5 [5]×2 [10]×1 [20]×0 [50]×0")
+  expect game.lines().has("Book Nothing is owed.") and game.lights_with_a_star().is_empty()
+}
