@@ -53,7 +53,7 @@ test "change that's owed at dusk is handed over in the morning, and wins the cus
   lines = game.lines()
   expect lines.has("Takings ₵0 for 0 bags") and lines.has("Tomorrow 1 customer will look for you")
   expect lines.has("You began with ₵39, and now hold ₵37.") and lines.has("₵3 over 2 days")
-  expect lines.has("Unfinished None. Everyone is square.")
+  expect lines.has("Kept 0 of 0 regulars") and lines.has("Unfinished None. Everyone is square.")
 }
 
 test "whoever is in the book calls whenever their bus stops, day after day" {

@@ -57,13 +57,17 @@ pub data Visit { seat: Seat, light_number: Int }
 // A customer who will look for her, and the bags that they'll want.
 pub data Regular { name: Text, bags: Bags }
 
+// Only a passenger who's `indifferent` won't look for her tomorrow, once their exchange is
+// finished. A `regular` is one of today's.
+pub type Loyalty = indifferent | won_over | regular
+
 pub type Passenger =
   | calling(order: Order, waited: Int)
   | given_up
   // A regular who's calling. They wait until their bus leaves.
   | regular(Order)
   // They have their chips, though the till may still have a tab for them.
-  | served(is_won_over: Bool)
+  | served(Loyalty)
 
 // What they're calling for, if they have yet to get their chips.
 fn Passenger.order(self) -> Order? {
@@ -77,6 +81,7 @@ pub type Passengers {
   by_seat: Map<Seat, Passenger> = Map(),
   pub readonly expected: Map<Visit, Regular> = Map(),  // Today's regulars who are yet to roll in.
   pub readonly won_over: Map<Visit, Regular> = Map(),  // Tomorrow's regulars.
+  pub readonly regulars_kept: Size = 0,  // Today's regulars who have finished an exchange.
   next_name: Size,
 }
 
@@ -88,6 +93,12 @@ pub fn Passengers.new(edit rng: Rng) -> Passengers {
 pub fn Passengers.next_morning(self, till: Till, edit rng: Rng) -> Passengers {
   var morning = Passengers { ..Passengers.new(edit rng), by_seat: @by_seat, expected: @won_over }
   morning.by_seat.retain((seat, _) => till.tabs.has(seat))
+
+  // The report didn't count a regular who's still in the book, so they aren't one of the new day's.
+  for _, edit passenger in morning.by_seat {
+    if passenger is :served(:regular) { passenger = :served(:won_over) }
+  }
+
   morning
 }
 
@@ -112,15 +123,23 @@ pub spec fn has_distinct_names(passengers: Passengers, till: Till) -> Bool {
 }
 
 pub fn Passengers.serve(edit self, seat: Seat) {
-  is_prompt = @at(seat) is some(:calling(_, waited)) and waited < prompt_ticks
-  @by_seat[seat] = :served(is_prompt or @at(seat) is some(:regular(_)))
+  loyalty: Loyalty = match @at(seat) {
+    some(:regular(_)) => :regular
+    some(:calling(_, waited)) if waited < prompt_ticks => :won_over
+    else => :indifferent
+  }
+
+  @by_seat[seat] = :served(loyalty)
 }
 
 // Whether this passenger will look for her tomorrow, once their exchange is finished.
-pub fn Passengers.is_won_over(self, seat: Seat) -> Bool { @at(seat) == :served(true) }
+pub fn Passengers.is_won_over(self, seat: Seat) -> Bool {
+  @at(seat) is some(:served(:won_over | :regular))
+}
 
 // Call this as an exchange is finished. A customer who's won over will be back for one bag more.
 pub fn Passengers.see_off(edit self, visit: Visit, order: Order) {
+  if @at(visit.seat) is some(:served(:regular)) { @regulars_kept += 1 }
   if @is_won_over(visit.seat) {
     @won_over[visit] = Regular { name: order.name, bags: min(order.bags + 1, most_bags) }
   }
@@ -154,9 +173,8 @@ pub fn Passengers.tick(edit self, traffic: Traffic, till: Till, attending: Seat?
     }
 
     // Whoever rides off without their change will be won over if she keeps it for them.
-    if traffic.bus(seat.route) is none and till.next_handoff(seat) == :change {
-      passenger = :served(true)
-    }
+    is_left_owed = traffic.bus(seat.route) is none and till.next_handoff(seat) == :change
+    if is_left_owed and passenger is :served(:indifferent) { passenger = :served(:won_over) }
   }
 
   if traffic.light is not :red(_) { return }

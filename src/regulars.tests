@@ -68,6 +68,7 @@ test "a regular who never gets a bag is lost" {
   lines = game.lines()
   expect lines[0].ends_with(" Day 2") and lines.has("You began with ₵37, and now hold ₵37.")
   expect lines.has("₵3 over 2 days") and lines.has("Tomorrow 0 customers will look for you")
+  expect lines.has("Kept 0 of 1 regular")
   game.press("t")
   expect game.lights_with_a_star().is_empty()
 }
@@ -79,7 +80,7 @@ test "a regular is won over again however late, and wants one bag more" {
   game.skip_to_dusk()
   lines = game.lines()
   expect lines.has("Takings ₵6 for 2 bags") and lines.has("₵9 over 2 days")
-  expect lines.has("Tomorrow 1 customer will look for you")
+  expect lines.has("Kept 1 of 1 regular") and lines.has("Tomorrow 1 customer will look for you")
 
   game.press("t")
   call = game.go_to(is_bright)
@@ -127,6 +128,7 @@ test "a regular is lost if someone in the book holds their window, however soon 
   expect game.serve(2, call => call.seat == seat).order == later.order
   expect game.app.day.traffic.light_number == 1 and game.app.day.till.tabs.is_empty()
   expect game.app.day.call_at(seat) is none and game.lights_with_a_star().is_empty()
+  expect game.lines().has("Kept 0 of 1 regular")
 }
 
 test "a regular who's left in the book has no ★ in the morning, and can still be won over" {
@@ -136,6 +138,7 @@ test "a regular who's left in the book has no ★ in the morning, and can still 
   expect game.sign_over(seat) == ""
   game.skip_to_dusk()
   expect game.lines().has("Tomorrow 0 customers will look for you")
+  expect game.lines().has("Kept 0 of 1 regular")
 
   game.press("t")
   _ = game.go_to(is_bright)
@@ -143,6 +146,29 @@ test "a regular who's left in the book has no ★ in the morning, and can still 
   _ = game.serve(2, is_bright)
   game.skip_to_dusk()
   expect game.lines().has("Tomorrow 1 customer will look for you")
+  expect game.lines().has("Kept 0 of 0 regulars")
+}
+
+test "a regular who rides off in the middle of a sale is kept if it's finished that day" {
+  handoffs = each(1, 2)
+  var game = expecting_bright()
+  game.wait_for_red(10)
+  expect game.serve(handoffs, is_bright).order.change_due() > 0
+  game.skip_to_light(5)
+  _ = game.serve(3 - handoffs, is_bright)
+  game.skip_to_dusk()
+  expect game.lines().has("Kept 1 of 1 regular")
+  game.press("t")
+  expect game.lights_with_a_star() == [5]
+}
+
+test "a stranger who has a lost regular's name isn't counted as kept" {
+  var game = expecting_bright()
+  game.skip_to_light(2)
+  _ = game.serve(3, is_bright)
+  game.skip_to_dusk()
+  expect game.app.day.till.takings > 0 and game.app.day.till.tabs.is_empty()
+  expect game.lines().has("Kept 0 of 1 regular")
 }
 
 test "r brings back the morning's regulars, and n has none" {

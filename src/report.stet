@@ -14,7 +14,7 @@ pub fn show(app: App) {
       section("Takings", good, () => takings(app))
     })
 
-    section("Tomorrow", fond, () => tomorrow(day.hearts()))
+    section("Tomorrow", fond, () => tomorrow(app))
     section("Unfinished", urgent, () => unfinished(day.till))
     book.in_full(day)
   })
@@ -55,9 +55,14 @@ fn takings(app: App) {
   }
 }
 
-fn tomorrow(hearts: Size) {
+fn tomorrow(app: App) {
+  hearts = app.day.hearts()
   ui.label("{hearts.with_noun("customer", "customers")} will look for you", style: strong)
   if hearts > 0 { ui.text("♥ ".repeat(hearts), style: fond) }
+  if app.days_played > 1 {
+    regulars = app.morning.passengers.expected.size.with_noun("regular", "regulars")
+    ui.label("Kept {app.day.passengers.regulars_kept} of {regulars}")
+  }
 }
 
 fn unfinished(till: Till) {
