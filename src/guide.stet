@@ -20,6 +20,7 @@ pub fn show() {
       legend("← →", strong, "Jog to the next caller. The top line is a map of the road.")
       legend("space", strong, "Make the next handoff. It's slower beside a rolling bus.")
       legend("o", strong, "Start a sale that's marked ✗, and owe the change.")
+      legend("t", strong, "At dusk, start tomorrow with the same pouch and book.")
     })
 
     ui.column(() => {
@@ -28,6 +29,7 @@ pub fn show() {
       legend("✗", bad, "Your pouch can't make this change.")
       legend("!", urgent, "An exchange that you haven't finished.")
       legend("♥", fond, "Start while this shows, and finish. They'll be back tomorrow.")
+      legend("★", fond, "A regular, who waits until the bus leaves. Sell to keep them.")
     })
 
     ui.text("Mind your (1) and (2) coins. A pouch of twenties can't change a five.")

@@ -38,3 +38,10 @@ test "the guide warns of the lights after which a bus doesn't come back" {
 test "the guide gives the price, the number of lights and the length of a red" {
   expect guide_text().contains("₵3 a bag! The day has 6 red lights of 40 seconds each")
 }
+
+test "the guide explains t and ★, and its last lines still fit on the screen" {
+  text = guide_text()
+  expect text.contains("t At dusk, start tomorrow with the same pouch and book.")
+  expect text.contains("★ A regular, who waits until the bus leaves. Sell to keep them.")
+  expect text.ends_with("can't change a five. space play q quit") and not text.contains("…")
+}
