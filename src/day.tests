@@ -1,3 +1,5 @@
+import ./game { Game }
+import ./routes { Route }
 import ./units { cell, second }
 
 fn Day.wait(edit self, ticks: Int) {
@@ -269,4 +271,35 @@ test "one who waited, and then rode off without paying, isn't won over by paying
   _ = day.go_to(call => call.seat == seat)
   expect day.hand_over() > 0 and day.hand_over() > 0
   expect day.till.tabs.is_empty() and day.hearts() == 0
+}
+
+// Wins over every caller at once, which no player could.
+fn Day.win_everyone(edit self) {
+  while not @is_over() {
+    @tick()
+    for call in @calls() {
+      visit = Visit { seat: call.seat, light_number: @traffic.light_number }
+      @passengers.serve(call.seat)
+      @passengers.see_off(visit, call.order)
+    }
+  }
+}
+
+test "the report fits with a heart for every window at every light, and every seat in the book" {
+  var game = Game.new(Int.min_value())
+  for _ in 0..5 {
+    game.app.day.win_everyone()
+    game.press("t")
+  }
+
+  game.app.day.win_everyone()
+  for seat in Route.all.flat_map(route => route.seats()) {
+    game.app.day.till.pass_bag(seat, Order { name: "Fuseini", bags: 1, payment: Cash.of([:fifty]) })
+    game.app.day.till.take_bill(seat)
+  }
+
+  screen = game.screen()
+  expect screen.count("♥") == 84 and screen.contains("Kept 84 of 84 regulars")
+  expect screen.contains("₵84 over 6 days") and screen.count(" bus, back tomorrow") == 7
+  expect screen.contains("t tomorrow") and not screen.contains("…")
 }

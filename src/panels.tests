@@ -1,4 +1,4 @@
-type Count = Int where 0 <= it <= 999
+type Count = Int where 0 <= it <= 99_999
 
 test "the Pouch line shows every count in full, on the smallest screen" (counts: [Count; 6]) {
   [ones, twos, fives, tens, twenties, fifties] = counts

@@ -1,7 +1,8 @@
 // Plays whole days by the player's own keys, and checks the rules in NOTES.md at every tick.
 import random
 import ./cash { Cash, Piece }
-import ./day { Call, Day }
+import ./day { Day }
+import ./players { Player }
 import ./routes { Route, Seat }
 import ./units { cell, second }
 
@@ -122,34 +123,6 @@ test "the rules hold whatever keys are pressed" {
 test "they hold on a day of any number" (day_number: Int, keys_seed: Int) {
   var rng = random.new(keys_seed)
   expect play_at_random(day_number, true, edit rng).day.till.float == 34
-}
-
-// A `hasty` player goes to the nearest sale that isn't marked, and a `thrifty` one will go further
-// for coins.
-type Player = hasty | thrifty
-
-fn Player.choose(self, today: Day) -> Call? {
-  today.calls().filter(call => not today.is_marked(call)).min_by(call => {
-    detour = if call.handoff != :bag {
-      100
-    } else if self == :thrifty and call.order.change_due() == 0 {
-      70
-    } else {
-      0
-    }
-
-    (call.position - today.seller.position).abs() - detour * cell
-  })
-}
-
-// Presses one key, as a person might a few times a second.
-fn Player.press(self, edit today: Day) {
-  wanted = @choose(today) else return
-  if today.seller.chosen_seat() == wanted.seat { return today.ask(:usual) }
-
-  from = today.chosen_call()?.position else today.seller.position
-  if wanted.position == from { return today.ask(:usual) }
-  today.head(if wanted.position > from { :forward } else { :back })
 }
 
 // Plays ten days, and returns the takings and the percentage of calls that were marked.
