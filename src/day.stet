@@ -1,12 +1,14 @@
 // One day at the roadside, a tick at a time.
 import random { Rng }
 import ./cash { Cash }
-import ./passengers { Passengers, Visit, has_distinct_names, name_at }
+import ./passengers {
+  Passengers, Place, Visit, has_distinct_names, has_met_regulars, name_at, name_in,
+}
 import ./routes { Seat }
 import ./seller { Direction, Handing, Request, Seller, can_get_to }
 import ./till { Handoff, Order, Till, bag_price, has_same_other_tabs, is_one_handoff }
 import ./traffic { Traffic, is_next_tick, stop_line }
-import ./units { cell }
+import ./units { cell, second }
 
 const morning_pouch = Cash { counts: [4, 5, 2, 1, 0, 0] }
 
@@ -27,7 +29,7 @@ pub type Day {
   // Nothing about a sale changes while she's in the middle of one of its handoffs.
   claim if @seller.handing is some(handing) { is_as_begun(handing, @till, @passengers) }
 
-  // Among the callers and the people in the book, one name means one passenger.
+  // Among callers, the book, expected regulars and those won over, one name means one passenger.
   claim has_distinct_names(@passengers, @till)
 
   // Whoever is in the book keeps their seat, so nobody else calls from it.
@@ -55,13 +57,40 @@ pub fn Day.is_over(self) -> Bool { @traffic.light is :dusk }
 // The number of customers who will look for her tomorrow.
 pub fn Day.hearts(self) -> Size { @passengers.won_over.size }
 
+// Where a passenger was before the night.
+spec fn last_night(place: Place) -> Place {
+  if place is :expected(visit) { :won_over(visit) } else { place }
+}
+
 pub fn Day.next_morning(self, seed: Int) -> Day {
   require @is_over()
+
+  // The night changes nothing: every piece and every entry in the book is there in the morning.
+  claim result.till.pouch == @till.pouch and identical(result.till.tabs, @till.tabs)
+  claim result.till.float == @till.float
+  claim result.till.earlier_takings == @till.earlier_takings + @till.takings
+  claim every seat, _ in @till.tabs {
+    result.passengers.is_won_over(seat) == @passengers.is_won_over(seat)
+  }
+
+  // The morning's regulars are just those whom the report counted.
+  claim identical(result.passengers.expected, @passengers.won_over)
+  claim every seat: Seat { result.passengers.at(seat) is none or @till.tabs.has(seat) }
+
+  claim result.traffic.light_number == 1 and result.traffic.light == :red(40 * second)
+  claim result.till.takings == 0 and result.hearts() == 0
 
   var rng = random.new(seed)
   traffic = Traffic.new(edit rng)
   passengers = @passengers.next_morning(@till, edit rng)
-  Day { rng, traffic, passengers, till: @till.next_morning() }
+  till = @till.next_morning()
+  prove every place: Place {
+    name_in(passengers, till, place) is none
+      or place is not :won_over(_)
+        and name_in(passengers, till, place) == name_in(@passengers, @till, last_night(place))
+  }
+
+  Day { rng, traffic, passengers, till }
 }
 
 // A passenger who wants her at their window, to begin an exchange or to finish one.
@@ -170,6 +199,19 @@ spec fn is_nobody_renamed(before: Day, after: Day) -> Bool {
   }
 }
 
+spec fn has_won_only_at_finish(before: Day, after: Day) -> Bool {
+  every visit: Visit {
+    if after.passengers.won_over.get(visit) != before.passengers.won_over.get(visit) {
+      visit.light_number == after.traffic.light_number
+        and before.till.tabs.get(visit.seat) is some(tab)
+        and not after.till.tabs.has(visit.seat)
+        and after.passengers.won_over.get(visit) is some(regular)
+        and regular.name == tab.order.name
+        and regular.bags == min(tab.order.bags + 1, 3)
+    }
+  }
+}
+
 pub fn Day.tick(edit self) {
   // Nothing in the book changes unless she's at that window, so a debt outlasts its bus's absence.
   claim every seat: Seat {
@@ -190,7 +232,13 @@ pub fn Day.tick(edit self) {
   // Nobody's name changes while they're calling or in the book.
   claim is_nobody_renamed(old self, self)
 
-  claim @till.float == (old @till).float
+  // Each regular calls at their own light and window, and nobody else is a regular.
+  claim has_met_regulars(old @passengers, @passengers, @traffic)
+
+  // A customer is won over only as their exchange is finished, for that light and that window.
+  claim has_won_only_at_finish(old self, self)
+
+  claim @till.float == (old @till).float and @till.earlier_takings == (old @till).earlier_takings
   claim is_next_tick(old @traffic, @traffic)
 
   // A debt stays as it is until she hands over that much.
@@ -297,6 +345,13 @@ fn Day.continue_handoff(edit self, take handing: Handing) {
       or name_at(@passengers, @till, seat) == name_at(old @passengers, old @till, seat)
   }
 
+  claim has_won_only_at_finish(old self, self)
+  claim identical(@passengers.expected, (old @passengers).expected)
+  claim every seat: Seat {
+    @passengers.at(seat) == (old @passengers).at(seat)
+      or seat == handing.seat and @passengers.at(seat) is some(:served(_))
+  }
+
   claim has_same_other_tabs(old @till, @till, handing.seat)
   claim identical(@till, old @till)
     or @is_at(handing.seat)
@@ -331,6 +386,12 @@ fn Day.finish_handoff(edit self, call: Call) {
   proved require @till.next_handoff(call.seat) != :change
     or @till.change_for(call.seat, @till.tabs[call.seat].order) is not none
 
+  // Nobody else has this name, so it's free for tomorrow's regular once the exchange is finished.
+  prove name_in(@passengers, @till, :seated(call.seat)) == call.order.name
+  prove every place: Place {
+    place == :seated(call.seat) or name_in(@passengers, @till, place) != call.order.name
+  }
+
   match @till.next_handoff(call.seat) {
     :bag => {
       @till.pass_bag(call.seat, call.order)
@@ -351,6 +412,13 @@ fn Day.finish_handoff(edit self, call: Call) {
 }
 
 fn Day.finish_sale(edit self, call: Call, change: Cash) {
+  proved require every place: Place { name_in(@passengers, @till, place) != call.order.name }
+
   @latest_news = :sold(call.order, change, @passengers.is_won_over(call.seat))
   @passengers.see_off(Visit { seat: call.seat, light_number: @traffic.light_number }, call.order)
+  prove every place: Place {
+    if place != :won_over(Visit { seat: call.seat, light_number: @traffic.light_number }) {
+      name_in(@passengers, @till, place) == name_in(old @passengers, @till, place)
+    }
+  }
 }

@@ -1,6 +1,5 @@
 import ./game { Game }
 import ./routes { Route }
-import ./units { cell, second }
 
 fn Day.wait(edit self, ticks: Int) {
   for _ in 0..ticks { @tick() }

@@ -91,6 +91,17 @@ pub fn Passengers.new(edit rng: Rng) -> Passengers {
 
 // Those in the book keep their seats overnight, and those who were won over become regulars.
 pub fn Passengers.next_morning(self, till: Till, edit rng: Rng) -> Passengers {
+  claim identical(result.expected, @won_over) and result.won_over.is_empty()
+  claim every seat: Seat {
+    if not till.tabs.has(seat) { result.at(seat) is none }
+  }
+
+  claim every seat: Seat {
+    if till.tabs.has(seat) and @at(seat) is some(:served(_)) {
+      result.at(seat) is some(:served(_)) and result.is_won_over(seat) == @is_won_over(seat)
+    }
+  }
+
   var morning = Passengers { ..Passengers.new(edit rng), by_seat: @by_seat, expected: @won_over }
   morning.by_seat.retain((seat, _) => till.tabs.has(seat))
 
@@ -112,14 +123,29 @@ pub spec fn name_at(passengers: Passengers, till: Till, seat: Seat) -> Text? {
   (till.tabs.get(seat)?.order else passengers.order_at(seat))?.name
 }
 
+// Each of the places in which a passenger has a name.
+pub type Place = seated(Seat) | expected(Visit) | won_over(Visit)
+
+pub spec fn name_in(passengers: Passengers, till: Till, place: Place) -> Text? {
+  match place {
+    :seated(seat) => name_at(passengers, till, seat)
+    :expected(visit) => passengers.expected.get(visit)?.name
+    :won_over(visit) => passengers.won_over.get(visit)?.name
+  }
+}
+
 pub spec fn has_distinct_names(passengers: Passengers, till: Till) -> Bool {
-  every seat: Seat {
-    every other: Seat {
-      if other != seat and name_at(passengers, till, seat) is some(name) {
-        name_at(passengers, till, other) != name
+  every place: Place {
+    every other: Place {
+      if other != place and name_in(passengers, till, place) is some(name) {
+        name_in(passengers, till, other) != name
       }
     }
   }
+}
+
+pub spec fn Passengers.is_calling(self, seat: Seat, regular: Regular) -> Bool {
+  @at(seat) is some(:regular(order)) and order.name == regular.name and order.bags == regular.bags
 }
 
 pub fn Passengers.serve(edit self, seat: Seat) {
@@ -145,6 +171,35 @@ pub fn Passengers.see_off(edit self, visit: Visit, order: Order) {
   }
 }
 
+spec fn is_due(visit: Visit, traffic: Traffic) -> Bool {
+  traffic.light is :red(_)
+    and traffic.light_number == visit.light_number
+    and traffic.seats_at_curb().has(visit.seat)
+}
+
+pub spec fn has_met_regulars(before: Passengers, after: Passengers, traffic: Traffic) -> Bool {
+  // A regular is expected until their bus is at the curb at their own light. Then they call, unless
+  // someone else holds the window.
+  is_nobody_missed = every visit, regular in before.expected {
+    if is_due(visit, traffic) {
+      not after.expected.has(visit)
+        and (after.is_calling(visit.seat, regular) or before.at(visit.seat) is not none)
+    } else {
+      after.expected.get(visit) == regular
+    }
+  }
+
+  is_nobody_added = every visit, _ in after.expected { before.expected.has(visit) }
+  is_no_stranger_starred = every seat: Seat {
+    if after.at(seat) is some(:regular(_)) and after.at(seat) != before.at(seat) {
+      before.expected.get(Visit { seat, light_number: traffic.light_number }) is some(regular)
+        and after.is_calling(seat, regular)
+    }
+  }
+
+  is_nobody_missed and is_nobody_added and is_no_stranger_starred
+}
+
 // Nobody gives up while she's `attending` to them, and a passenger with a tab keeps their seat.
 pub fn Passengers.tick(edit self, traffic: Traffic, till: Till, attending: Seat?, edit rng: Rng) {
   claim if attending is some(seat)
@@ -166,6 +221,49 @@ pub fn Passengers.tick(edit self, traffic: Traffic, till: Till, attending: Seat?
     }
   }
 
+  claim has_met_regulars(old self, self, traffic)
+  claim identical(@won_over, old @won_over)
+
+  @pass_time(traffic, till, attending)
+  if traffic.light is not :red(_) { return }
+  spec before = self
+  seats = traffic.seats_at_curb()
+  for done, seat in seats {
+    invariant if has_distinct_names(old self, till) { has_distinct_names(self, till) }
+    invariant identical(@won_over, before.won_over)
+    invariant every visit: Visit {
+      is_done = visit.light_number == traffic.light_number and seats[..done].has(visit.seat)
+      @expected.get(visit) == if is_done { none } else { before.expected.get(visit) }
+    }
+
+    invariant every other: Seat {
+      if before.at(other) is not none or not seats[..done].has(other) {
+        @at(other) == before.at(other)
+      } else if before.expected.get(Visit { seat: other, light_number: traffic.light_number })
+          is some(regular) {
+        @is_calling(other, regular)
+      } else {
+        @at(other) is none or @at(other) is some(:calling(_, _))
+      }
+    }
+
+    @invite_call(Visit { seat, light_number: traffic.light_number }, till, edit rng)
+  }
+}
+
+fn Passengers.pass_time(edit self, traffic: Traffic, till: Till, attending: Seat?) {
+  claim if has_distinct_names(old self, till) { has_distinct_names(self, till) }
+  claim identical(self, Passengers { ..old self, by_seat: @by_seat })
+  claim every seat: Seat {
+    is_aboard = traffic.bus(seat.route) is not none or till.tabs.has(seat)
+    match if is_aboard { (old self).at(seat) } else { none } {
+      some(:calling(order, _)) => @at(seat) is some(:calling(same, _)) and same == order
+        or @at(seat) is some(:given_up) and attending != seat
+      some(:served(_)) => @at(seat) is some(:served(_))
+      unchanged => @at(seat) == unchanged
+    }
+  }
+
   @by_seat.retain((seat, _) => traffic.bus(seat.route) is not none or till.tabs.has(seat))
   for seat, edit passenger in @by_seat {
     if passenger is :calling(order, waited) and attending != seat {
@@ -176,40 +274,62 @@ pub fn Passengers.tick(edit self, traffic: Traffic, till: Till, attending: Seat?
     is_left_owed = traffic.bus(seat.route) is none and till.next_handoff(seat) == :change
     if is_left_owed and passenger is :served(:indifferent) { passenger = :served(:won_over) }
   }
-
-  if traffic.light is not :red(_) { return }
-  for seat in traffic.seats_at_curb() {
-    invariant every other: Seat {
-      if (old self).order_at(other) is some(order) {
-        (@order_at(other) == order or @order_at(other) is none)
-          and (@by_seat.has(other) or traffic.bus(other.route) is none)
-      }
-    }
-
-    invariant if has_distinct_names(old self, till) { has_distinct_names(self, till) }
-
-    @invite_call(Visit { seat, light_number: traffic.light_number }, till, edit rng)
-  }
 }
 
 // A regular has one chance, as their bus rolls in, and is lost if someone else holds the window.
 fn Passengers.invite_call(edit self, visit: Visit, till: Till, edit rng: Rng) {
+  claim if has_distinct_names(old self, till) { has_distinct_names(self, till) }
+  claim identical(@won_over, old @won_over)
+  claim every other: Visit {
+    @expected.get(other) == if other == visit { none } else { (old @expected).get(other) }
+  }
+
+  claim every seat: Seat {
+    if seat != visit.seat or (old self).at(seat) is not none { @at(seat) == (old self).at(seat) }
+  }
+
+  claim if (old self).at(visit.seat) is none {
+    if (old @expected).get(visit) is some(regular) {
+      @is_calling(visit.seat, regular)
+    } else {
+      @at(visit.seat) is none or @at(visit.seat) is some(:calling(_, _))
+    }
+  }
+
   expected = @expected.swap_remove(visit)
   if @by_seat.has(visit.seat) { return }
 
   if expected is some(regular) {
     @by_seat[visit.seat] = :regular(regular.order(edit rng))
+
+    // Their name moves with them to their seat.
+    prove every place: Place {
+      came_from = if place == :seated(visit.seat) and not till.tabs.has(visit.seat) {
+        Place.expected(visit)
+      } else {
+        place
+      }
+
+      name_in(self, till, place) is none
+        or place != :expected(visit)
+          and name_in(self, till, place) == name_in(old self, till, came_from)
+    }
   } else if rng.below(quiet_ticks) == 0 {
     @by_seat[visit.seat] = :calling(@new_order(till, edit rng), 0)
   }
 }
 
 fn Regular.order(self, edit rng: Rng) -> Order {
+  claim result.name == @name and result.bags == @bags
+
   (_, payment) = pick_offer(offers.filter(offer => offer.0 == @bags), edit rng)
   Order { name: @name, bags: @bags, payment }
 }
 
 fn Passengers.new_order(edit self, till: Till, edit rng: Rng) -> Order {
+  claim every place: Place { name_in(self, till, place) != result.name }
+  claim identical(self, Passengers { ..old self, next_name: @next_name })
+
   (bags, payment) = pick_offer(offers, edit rng)
   Order { name: @next_free_name(till), bags, payment }
 }
@@ -222,7 +342,7 @@ fn pick_offer(choices: [(Bags, List<Piece>, F64)], edit rng: Rng) -> (Bags, Cash
 
 // The names come round in turn, skipping those that are in use.
 fn Passengers.next_free_name(edit self, till: Till) -> Text {
-  claim every seat: Seat { name_at(self, till, seat) != result }
+  claim every place: Place { name_in(self, till, place) != result }
 
   for _ in names {
     name = names[@next_name]

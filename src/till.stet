@@ -47,6 +47,9 @@ pub fn Till.new(pouch: Cash) -> Till { Till { float: pouch.value(), pouch } }
 
 // Only the day's takings start again.
 pub fn Till.next_morning(self) -> Till {
+  claim result.pouch == @pouch and identical(result.tabs, @tabs) and result.float == @float
+  claim result.takings == 0 and result.earlier_takings == @earlier_takings + @takings
+
   Till { ..self, earlier_takings: @total_takings(), takings: 0 }
 }
 
