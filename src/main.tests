@@ -54,6 +54,15 @@ test "the lowest number is a day too, and the report gives all of it" {
   expect main() == 0 and Stdout.out.contains("-9223372036854775808")
 }
 
+test "t at dusk leads to a second day, and its report" {
+  run_as_written()
+  Env.arguments = ["--day", "4242"]
+  Stdin.after(1s, " ")
+  Stdin.after(5m, "t")
+  Stdin.after(10m, "q")
+  expect main() == 0 and Stdout.out.contains("4243") and Stdout.out.contains("regulars")
+}
+
 // Plays to dusk without --day, and returns the day's number from the report.
 fn unnumbered_day() -> Int {
   Stdin.after(1s, " ")
