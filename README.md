@@ -5,6 +5,10 @@ bill and change), a red light lasts forty seconds, and your coins won't last lon
 lights, or about five minutes. It ends with your takings, your unfinished exchanges and the number
 of customers who will look for you tomorrow.
 
+Then you can play on. Your pouch and your book carry over, and those customers come back as regulars,
+marked ★. They wait until their bus leaves, and want one bag more, up to three. Nothing is saved when
+you quit.
+
 It needs a terminal of at least 80 by 24.
 
     stet build
@@ -18,10 +22,13 @@ It needs a terminal of at least 80 by 24.
 | o | Start a marked sale anyway, and owe the change. |
 | p | Pause, and read the whole book of unfinished exchanges. |
 | ? | Show the guide. |
+| t | At dusk, start the next day. |
+| r | At dusk, play this day again from its morning. |
+| n | At dusk, start afresh on a random day. |
 | q | Quit. |
 
 ## What's proved
-These follow the first seven rules in NOTES.md. The proofs cover the game's state, and stop at the
+These have the numbers of the rules in NOTES.md. The proofs cover the game's state, and stop at the
 keyboard, the clock and the screen.
 
 1. Change is exact, and made of pieces that you really have. No other choice from the pouch and that
@@ -34,15 +41,25 @@ keyboard, the clock and the screen.
 3. A debt stays in the book, unchanged, until that much money leaves your hands. Each bus is on the
    road for the whole of every second red, and whoever is in the book has a call open while their bus
    is there. That the call is shown, and that you can get to its window, are only tested.
-4. No money appears or vanishes. What you hold is always your float, your takings and what you owe.
-   Taking a bill adds just the pieces that were held up.
+4. No money appears or vanishes. What you hold is always your first float, every day's takings and what
+   you owe. Taking a bill adds just the pieces that were held up.
 5. A sale goes bag, bill, change, and only exact money skips the change. No money moves and nothing in
    the book changes unless that bus is on the road and you're within three cells of its window.
 6. A red counts down from forty seconds' worth of ticks, no bus crosses the line in one, and no light
    is skipped. That the ticks keep time with the clock is only tested.
-7. No two passengers who are calling or in the book have the same name, and nobody's name changes
-   while they're either. That a free name is always found, and that skipping a name changes nothing
-   else about the calls, are only tested.
+7. Among callers, the book, expected regulars and those won over, no two passengers have the same
+   name. Nobody's name changes while they're calling, in the book or expected. That a free name is
+   always found, and that skipping a name changes nothing else about the calls, are only tested.
+8. Nothing is proved about the day's number.
+9. The morning has the same pieces in the pouch and the same entries in the book as the dusk before,
+   with whatever is set aside. Whether finishing will win each of them over is the same too. It's
+   light 1, and the takings and hearts are 0.
+10. A customer is counted only as their exchange is finished, under their own name, for that window and
+    light, and for one bag more, up to three. The morning expects just those who were counted. Each is
+    expected until their bus is at the curb in that red, and then calls unless the window is already
+    held. Nobody else becomes a regular. It's only tested that every bus rolls in before the green, that
+    only someone in the book can hold the window, and that everyone who's won over is counted, and
+    never replaced by a later customer.
 
 It's also proved that jogging to the next caller never picks a window that has already crossed the line.
 
@@ -54,14 +71,21 @@ It's also proved that jogging to the next caller never picks a window that has a
 - That the report gives the day's whole number, which is tried at every length and with either sign.
 - That a handoff finishes and how long it takes, that a green ends, and how the buses creep.
 - Who calls and gives up, who will look for you tomorrow, and that coins run short.
+- What a regular holds up, that they wait for their bus to leave, their ★, and how many were kept.
+- The next day's number, that `r` goes back to the morning, and that `n` starts afresh.
+- That nothing is cut off at 80 by 24, through a hundred days, and with the most hearts and the fullest
+  book.
+- That a first day has the calls that it had before there was a second.
 - That the game doesn't crash. Overflow, indexes and that a payment covers its order are checked at
   run time, where the compiler hasn't ruled them out.
 
 src/whole_days.tests plays whole days, and checks the money and the book at every tick.
 src/names.tests checks the names at every tick. src/marks.tests and src/figures.tests play whole days
-on the screen.
+on the screen. src/runs.tests plays runs of days, and checks the regulars, the names and the money at
+every tick.
 
 ## Where things are
 - **Money:** cash, change and till, in src/.
 - **The road:** routes, traffic, passengers and seller, which day joins together.
+- **The run of days:** app, which keeps each morning so that it can be replayed.
 - **The screen:** view has the keys, and street, panels, book, guide and report draw.
