@@ -1,7 +1,12 @@
 # Notes
 
 ## Open questions about the spec
-None.
+- **Should change that's set aside go to the kiosk?** The ticket sends "all the money that I hold" and
+  counts it back into the pouch. Another sale could then spend a passenger's change, which breaks
+  rule 2. So that change stays aside, and only the pouch is counted.
+- **What should the kiosk do with less than ₵34?** A pouch can be that short while change is set aside
+  for an unpaid bag. It counts out the small money as far as it can, ones first, then twos, then fives,
+  and what's left in the fewest pieces. So ₵32 is (1)×9 (2)×9 [5]×1.
 
 ## Rules that must always hold
 1. My change is exact, comes from pieces that are really in the pouch, and uses as few as it can,
@@ -21,13 +26,15 @@ None.
 9. The night changes nothing: every piece and every entry in the book is there in the morning.
 10. Every customer whom the report counts calls tomorrow at their own light and window, unless someone
     in the book holds it. Nobody else is a regular.
+11. The kiosk neither gains me nor costs me a cedi.
+12. If I never press `b`, every day plays as it did before there was a kiosk.
 
 ## Other rules
 - A bag costs ₵3, and a passenger wants one to three. The tray never runs out.
 - The coins are ₵1 and ₵2, and the bills ₵5, ₵10, ₵20 and ₵50. The float is ₵34, with ₵14 in coins.
 - A sale's change is set aside as its bag goes up, and stays aside even if the bus won't be back until
-  tomorrow, since it's that passenger's money. The pouch on the screen, the marks and other sales'
-  change all leave it out.
+  tomorrow, since it's that passenger's money. The pouch on the screen, the marks, other sales'
+  change and the kiosk all leave it out.
 - A marked sale may be made with `o`, and she then owes the change. Nothing is set aside for it.
 - An old debt has no first call on new coins. The player chooses whether to keep them for it or spend
   them on a sale.
@@ -66,8 +73,13 @@ None.
   Takings and hearts start at 0, and there's no new float. Nothing is saved when she quits.
 - From the second day on, the report begins with all that she held last night, including what she owed.
   It adds the takings of all the days, and how many of last night's customers finished an exchange.
-- `r` replays the day from its own morning, and leaves nothing of the try that she gave up. `n` and
-  `--day` start afresh.
+- At dusk, and only then, `b` has the kiosk count her pouch back to her, for free: first ₵34 as
+  (1)×8 (2)×8 [5]×2, then as many [10] as the rest allows, then what's left in the fewest pieces. It
+  always counts this way, even if she came with more coins, so a second press changes nothing.
+- The report shows the pouch as it's shown by day, and `t` starts tomorrow with that pouch. `b` changes
+  only that line.
+- `r` replays the day from its own morning, and leaves nothing of the try that she gave up. So it undoes
+  tonight's visit to the kiosk, and not last night's. `n` and `--day` start afresh.
 - Time stops in the guide, in a pause, and while the terminal is too small.
 - A day's number that's too long for the report's first line goes on the blank line below it, so
   nothing else moves.
