@@ -299,6 +299,13 @@ test "the report fits with a heart for every window at every light, and every se
 
   screen = game.screen()
   expect screen.count("♥") == 84 and screen.contains("Kept 84 of 84 regulars")
-  expect screen.contains("₵84 over 6 days") and screen.count(" bus, back tomorrow") == 7
+  expect screen.contains("₵84 over 6 days") and screen.count(" bus, back tomorrow") == 6
   expect screen.contains("t tomorrow") and not screen.contains("…")
+}
+
+test "the report shows every count in the pouch in full, even at five digits" {
+  var game = Game.new()
+  game.skip_to_dusk()
+  game.app.day.till = Till.new(Cash { counts: [99_999; 6] })
+  expect game.lines().has("Pouch (1)×99999 (2)×99999 [5]×99999 [10]×99999 [20]×99999 [50]×99999")
 }

@@ -57,15 +57,16 @@ fn expected_change(change: Cash) -> Text {
   pieces.group_by(piece => piece).map((piece, alike) => "{piece}×{alike.size}").join(" ")
 }
 
+fn expected_pouch(today: Day) -> Text {
+  [ones, twos, fives, tens, twenties, fifties] = today.till.pouch.counts
+  "Pouch (1)×{ones} (2)×{twos} [5]×{fives} [10]×{tens} [20]×{twenties} [50]×{fifties}"
+}
+
 fn check_roadside(lines: [Text], today: Day) {
   expect lines[0].starts_with("Light {today.traffic.light_number} of 6 ")
   expect lines[0].ends_with("♥ {today.hearts()} Takings ₵{today.till.takings}")
 
-  [ones, twos, fives, tens, twenties, fifties] = today.till.pouch.counts
-  expect lines.has(
-    "Pouch (1)×{ones} (2)×{twos} [5]×{fives} [10]×{tens} [20]×{twenties} [50]×{fifties}"
-  )
-
+  expect lines.has(expected_pouch(today))
   expect book_on(lines) == expected_book(today)
   expect lines.has("Book Nothing is owed.") == today.till.tabs.is_empty()
 
@@ -91,6 +92,7 @@ fn check_report(lines: [Text], today: Day) {
   takings = today.till.takings
   expect lines.has("Takings ₵{takings} for {takings / 3} bags")
   expect lines.has("You began with ₵34, and now hold ₵{34 + takings + debts}.")
+  expect lines.has(expected_pouch(today))
   expect lines.has("Tomorrow {today.hearts()} customers will look for you")
   expect lines.has("Unfinished {tabs.size} exchanges: you owe ₵{debts}, and are owed ₵{unpaid}")
   expect book_on(lines) == expected_book(today)

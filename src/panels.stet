@@ -118,14 +118,14 @@ fn news_text(item: News) -> (Text, Style) {
   }
 }
 
-pub fn pouch(money: Cash) {
-  line(
-    "Pouch",
-    () => for piece in Piece.all {
-      count = money.count(piece)
-      ui.label("{piece.text()}×{count} ".pad_end(9), style: piece_style(piece, count))
-    },
-  )
+pub fn pouch(money: Cash) { line("Pouch", () => piece_counts(money)) }
+
+// Call this inside a row.
+pub fn piece_counts(money: Cash) {
+  for piece in Piece.all {
+    count = money.count(piece)
+    ui.label("{piece.text()}×{count} ".pad_end(9), style: piece_style(piece, count))
+  }
 }
 
 fn piece_style(piece: Piece, count: Size) -> Style {

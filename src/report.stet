@@ -4,6 +4,7 @@ import extra/tui { Style }
 import ./app { App }
 import ./book
 import ./look { cedis, faint, fond, good, strong, urgent }
+import ./panels { piece_counts }
 import ./till { Till, bag_price }
 
 pub fn show(app: App) {
@@ -12,6 +13,7 @@ pub fn show(app: App) {
     ui.column(() => {
       heading(app.day_number)
       section("Takings", good, () => takings(app))
+      section("Pouch", faint, () => ui.row(() => piece_counts(day.till.pouch)))
     })
 
     section("Tomorrow", fond, () => tomorrow(app))

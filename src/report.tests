@@ -11,6 +11,7 @@ test "the report gives the whole of a long day number, and all the rest" {
   expect words_of(game.screen())
     == "{sentence} Day {number} "
       + "Takings ₵0 for 0 bags You began with ₵34, and now hold ₵34. "
+      + "Pouch (1)×4 (2)×5 [5]×2 [10]×1 [20]×0 [50]×0 "
       + "Tomorrow 0 customers will look for you "
       + "Unfinished None. Everyone is square. "
       + "t tomorrow n new game r this day again ↑ ↓ scroll q quit"

@@ -210,6 +210,7 @@ test "the day ends with the takings, tomorrow's customers and what's unfinished"
   expect lines[1..] == [
     "Takings     ₵9 for 3 bags",
     "You began with ₵34, and now hold ₵47.",
+    "Pouch       (1)×4    (2)×1    [5]×3    [10]×2   [20]×0   [50]×0",
     "Tomorrow    1 customer will look for you",
     "♥",
     "Unfinished  2 exchanges: you owe ₵4, and are owed ₵3",
