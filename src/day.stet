@@ -57,6 +57,12 @@ pub fn Day.is_over(self) -> Bool { @traffic.light is :dusk }
 // The number of customers who will look for her tomorrow.
 pub fn Day.hearts(self) -> Size { @passengers.won_over.size }
 
+pub fn Day.buy_coins(edit self) {
+  require @is_over()
+
+  @till.buy_coins()
+}
+
 // Where a passenger was before the night.
 spec fn last_night(place: Place) -> Place {
   if place is :expected(visit) { :won_over(visit) } else { place }

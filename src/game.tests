@@ -43,6 +43,23 @@ pub fn Game.lines(edit self) -> List<Text> {
   @screen().lines().map(line => line.words().list().join(" ")).filter(line => not line.is_empty())
 }
 
+// The counts on the screen's Pouch line, leaving out those that are 0.
+pub fn Game.pouch(edit self) -> Text {
+  [line] = @lines().filter(line => line.starts_with("Pouch ")) else panic("there's no Pouch line")
+  line.trim_prefix("Pouch ").words().filter(count => not count.ends_with("×0")).join(" ")
+}
+
+fn Game.rows_but_pouch(edit self) -> List<Text> {
+  @screen().lines().map(line => Text(if line.trim().starts_with("Pouch ") { "" } else { line }))
+}
+
+// Presses b, and checks that the rest of the screen stays as it was.
+pub fn Game.buy_coins(edit self) {
+  before = @rows_but_pouch()
+  @press("b")
+  expect @rows_but_pouch() == before
+}
+
 // Waits for a call of this kind, and jogs to it.
 pub fn Game.go_to(edit self, is_wanted: fn(Call) -> Bool) -> Call {
   while not @app.day.calls().any(is_wanted) {

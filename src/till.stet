@@ -1,7 +1,8 @@
-// All of the seller's money, and her book of unfinished exchanges. Only the three handoffs move
-// any money.
+// All of the seller's money, and her book of unfinished exchanges. Only the three handoffs and
+// the kiosk move any money.
 import ./cash { Cash, kinds }
 import ./change { make_change }
+import ./kiosk
 import ./routes { Seat }
 
 pub const bag_price = 3
@@ -52,6 +53,9 @@ pub fn Till.next_morning(self) -> Till {
 
   Till { ..self, earlier_takings: @total_takings(), takings: 0 }
 }
+
+// Change that's set aside doesn't go to the kiosk, since it's promised to its passenger.
+pub fn Till.buy_coins(edit self) { @pouch = kiosk.count_out(@pouch.value()) }
 
 pub fn Till.total_takings(self) -> Size { @earlier_takings + @takings }
 

@@ -75,8 +75,9 @@ fn roadside(edit today: Day, edit page: Page) {
 // Space does nothing here, since the player may still be pressing it as the day ends.
 fn dusk(edit state: App) {
   report.show(state)
-  key_help("t tomorrow   n new game   r this day again   ↑ ↓ scroll")
+  key_help("t tomorrow   b buy coins   n new game   r this day again   ↑ ↓ scroll")
   if ui.is_pressed(:char('t')) { state.start_tomorrow() }
+  if ui.is_pressed(:char('b')) { state.day.buy_coins() }
   if ui.is_pressed(:char('n')) { state = App.new(random_day_number(), :selling) }
   if ui.is_pressed(:char('r')) { state.replay_day() }
 }
