@@ -63,6 +63,17 @@ test "t at dusk leads to a second day, and its report" {
   expect main() == 0 and Stdout.out.contains("4243") and Stdout.out.contains("regulars")
 }
 
+test "b at dusk changes the pouch that the report shows" {
+  run_as_written()
+  Env.arguments = ["--day", "4242"]
+  Stdin.after(1s, " ")
+  Stdin.after(5m, "b")
+  Stdin.after(301s, "\x0c")  // Ctrl-L redraws whole lines, and not just the cells that changed.
+  Stdin.after(302s, "q")
+  expect main() == 0 and Stdout.out.contains("b buy coins")
+  expect Stdout.out.contains("(1)×8") and Stdout.out.contains("(2)×8")
+}
+
 // Plays to dusk without --day, and returns the day's number from the report.
 fn unnumbered_day() -> Int {
   Stdin.after(1s, " ")

@@ -171,6 +171,23 @@ test "the rules hold from day to day, whatever keys are pressed" {
   expect run.shut_out > 0
 }
 
+test "the rules hold from day to day when she buys coins, whatever is set aside" {
+  var rng = random.new(each(0..4))
+  var run = Run.new(rng.below(1000)), ever_set_aside = 0
+  for _ in 0..5 {
+    run.play_at_random(edit rng)
+    before = copy run.game.app.day
+    run.game.buy_coins()
+    till = run.game.app.day.till
+    expect till.tabs == before.till.tabs and till.pouch.value() == before.till.pouch.value()
+    expect till.pouch.count(:one) >= 8 and till.pouch.count(:two) >= 8
+    ever_set_aside += till.tabs.values().sum(tab => tab.set_aside.value())
+    run.pass_night()
+  }
+
+  expect ever_set_aside > 0
+}
+
 test "the same first number and the same play give the same run of days" {
   var runs = [Run.new(7), Run.new(7)]
   for _ in 0..3 {
@@ -180,8 +197,9 @@ test "the same first number and the same play give the same run of days" {
   }
 }
 
-test "nothing is cut off in a hundred days" {
+test "nothing is cut off in a hundred days, whether or not she buys coins" {
   set_time_limit(120s)
+  buys_coins = each(false, true)
   var game = Game.new(Int.min_value())
   for _ in 0..100 {
     while not game.app.day.is_over() {
@@ -193,6 +211,8 @@ test "nothing is cut off in a hundred days" {
       expect not game.screen().contains("…")
     }
 
+    if buys_coins { game.buy_coins() }
+    expect not game.screen().contains("…")
     expect game.screen().count("♥") == game.app.day.hearts()
     game.press("t")
   }
