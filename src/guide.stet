@@ -20,6 +20,7 @@ pub fn show() {
       legend("← →", strong, "Jog to the next caller. The top line is a map of the road.")
       legend("space", strong, "Make the next handoff. It's slower beside a rolling bus.")
       legend("o", strong, "Start a sale that's marked ✗, and owe the change.")
+      legend("b", strong, "At dusk, buy coins. The kiosk breaks your bills for free.")
       legend("t", strong, "At dusk, start tomorrow with the same pouch and book.")
     })
 

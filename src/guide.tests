@@ -45,3 +45,5 @@ test "the guide explains t and ★, and its last lines still fit on the screen" 
   expect text.contains("★ A regular, who waits until the bus leaves. Sell to keep them.")
   expect text.ends_with("can't change a five. space play q quit") and not text.contains("…")
 }
+
+expect guide_text().contains("b At dusk, buy coins. The kiosk breaks your bills for free.")
