@@ -1,6 +1,7 @@
 // One day at the roadside, a tick at a time.
 import random { Rng }
 import ./cash { Cash }
+import ./kiosk
 import ./passengers {
   Passengers, Place, Visit, has_distinct_names, has_met_regulars, name_at, name_in,
 }
@@ -28,6 +29,9 @@ pub type Day {
 }
   // Nothing about a sale changes while she's in the middle of one of its handoffs.
   claim if @seller.handing is some(handing) { is_as_begun(handing, @till, @passengers) }
+
+  // Her hands are free at dusk, so the kiosk can't change a pouch that she's counting from.
+  claim if @traffic.light is :dusk { @seller.handing is none }
 
   // Among callers, the book, expected regulars and those won over, one name means one passenger.
   claim has_distinct_names(@passengers, @till)
@@ -59,6 +63,18 @@ pub fn Day.hearts(self) -> Size { @passengers.won_over.size }
 
 pub fn Day.buy_coins(edit self) {
   require @is_over()
+
+  // The kiosk neither gains her nor costs her a cedi.
+  claim @till.held() == (old @till).held()
+  claim @till.pouch == kiosk.count_out((old @till).pouch.value())
+
+  // So a second visit changes nothing.
+  claim @till.pouch == kiosk.count_out(@till.pouch.value())
+
+  // Only the pouch changes, so whatever is set aside is still there.
+  claim identical(@till.tabs, (old @till).tabs) and @till.takings == (old @till).takings
+  claim @till.float == (old @till).float and @till.earlier_takings == (old @till).earlier_takings
+  claim identical(self, Day { ..old self, till: @till })
 
   @till.buy_coins()
 }

@@ -55,7 +55,12 @@ pub fn Till.next_morning(self) -> Till {
 }
 
 // Change that's set aside doesn't go to the kiosk, since it's promised to its passenger.
-pub fn Till.buy_coins(edit self) { @pouch = kiosk.count_out(@pouch.value()) }
+pub fn Till.buy_coins(edit self) {
+  claim @pouch.value() == (old @pouch).value()
+  claim identical(self, Till { ..old self, pouch: @pouch })
+
+  @pouch = kiosk.count_out(@pouch.value())
+}
 
 pub fn Till.total_takings(self) -> Size { @earlier_takings + @takings }
 

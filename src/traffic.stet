@@ -36,6 +36,9 @@ pub type Traffic {
 }
   claim 1 <= @light_number <= 6
 
+  // The road is clear at dusk.
+  claim if @light is :dusk { @buses.is_empty() }
+
   // No bus crosses the line in a red.
   claim if @light is :red(_) {
     every bus in @buses { bus.front <= stop_line }
