@@ -1,0 +1,28 @@
+// Without the kiosk, a run of days plays as it did before there was one. The checksum comes from
+// that game.
+import random
+import ./game { Game }
+
+test "if she never presses b, days of random keys have the same calls, pouch and book" {
+  var checksum: u64 = 0, rng = random.new(1), game = Game.new(1)
+  for _ in 0..10 {
+    edit today = game.app.day
+    while not today.is_over() {
+      match rng.below(60) {
+        0 => today.head(:back)
+        1 => today.head(:forward)
+        2..=9 => today.ask(:usual)
+        10 => today.ask(:even_if_marked)
+        else => {}
+      }
+
+      today.tick()
+      seen = "{today.calls()} {today.till.pouch} {today.till.tabs} {today.till.takings}"
+      for byte in seen.bytes { checksum = checksum *% 31 +% u64(byte) }
+    }
+
+    game.press("t")
+  }
+
+  expect checksum == 2943644639903926810
+}
