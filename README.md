@@ -33,45 +33,43 @@ It needs a terminal of at least 80 by 24.
 | q | Quit. |
 
 ## What's proved
-These have the numbers of the rules in NOTES.md. The proofs cover the game's state, and stop at the
-keyboard, the clock and the screen.
+These have the numbers of the rules in NOTES.md. The proofs cover what happens during a day, at the
+kiosk and overnight. They don't cover the keys, the clock or the screen, so it's only tested that each
+key does its job, that the game keeps real time, and that what you see is right. That includes `t`
+starting tomorrow from the day that you just played, and `b` working only at dusk. `r` and `n` throw
+play away, so no rule about keeping money or debts holds across them.
 
-1. Change is exact, and made of pieces that you really have. No other choice from the pouch and that
-   passenger's set-aside change takes fewer pieces, and if there's any way to make it, it's found.
-2. A sale is marked just when its change can't be made. A marked sale starts only if you ask to sell
-   and owe. An unmarked one goes ahead if you've asked for it, are at its window and have your hands
-   free. If a sale is unmarked as you begin to pass up its bag, its change is set aside when the bag
-   arrives, and stays there whoever else you serve. Once you've begun counting out change, the pouch
-   can't come up short. Which key asks for what, and the drawing of the ✗, are only tested.
-3. A debt stays in the book, unchanged, until that much money leaves your hands. Each bus is on the
-   road for the whole of every second red, and whoever is in the book has a call open while their bus
-   is there. That the call is shown, and that you can get to its window, are only tested.
-4. No money appears or vanishes. What you hold is always your first float, every day's takings and what
-   you owe. Taking a bill adds just the pieces that were held up.
+1. Change is exact, and made of pieces that you really have. It takes the fewest pieces possible from
+   the pouch and whatever is set aside for that passenger. If there's any way to make it, it's found.
+2. A sale is marked just when its change can't be made, and a marked sale starts only if you ask to sell
+   and owe. An unmarked one starts once you've asked, are at the window and have your hands free. Its
+   change is set aside when the bag arrives, and stays there whoever else you serve. Once you've begun
+   counting out change, the pouch can't come up short.
+3. A debt stays in the book, unchanged, until you hand over that much. Each bus is on the road for the
+   whole of every second red, and whoever is in the book calls for you while their bus is there. That
+   you can get to their window is only tested.
+4. No money appears or vanishes. What you hold is always the money that you first began with, plus
+   every day's takings, plus what you owe. Taking a bill adds just the pieces that were held up.
 5. A sale goes bag, bill, change, and only exact money skips the change. Until dusk, no money moves and
-   nothing in the book changes unless that bus is on the road and you're within three cells of its
-   window.
-6. A red counts down from forty seconds' worth of ticks, no bus crosses the line in one, and no light
-   is skipped. That the ticks keep time with the clock is only tested.
-7. Among callers, the book, expected regulars and those won over, no two passengers have the same
-   name. Nobody's name changes while they're calling, in the book or expected. That a free name is
-   always found, and that skipping a name changes nothing else about the calls, are only tested.
-8. Nothing is proved about the day's number.
-9. The morning has the same pieces in the pouch and the same entries in the book as you left at dusk,
-   with whatever is set aside. Whether finishing will win each of them over is the same too. It's
-   light 1, and the takings and hearts are 0.
-10. A customer is counted only as their exchange is finished, under their own name, for that window and
-    light, and for one bag more, up to three. The morning expects just those who were counted. Each is
-    expected until their bus is at the curb in that red, and then calls unless the window is already
-    held. Nobody else becomes a regular. It's only tested that every bus rolls in before the green, that
-    only someone in the book can hold the window, and that everyone who's won over is counted, and
-    never replaced by a later customer.
+   nothing in the book changes unless you're within three columns of that passenger's window.
+6. A red counts down from forty seconds, no bus crosses the line in one, and no light is skipped.
+7. No two passengers have the same name, among callers, people in the book, and today's and tomorrow's
+   regulars. Nobody's name changes while they're calling, in the book or due to come as a regular. That
+   a free name is always found, and that skipping a name changes nothing else, are only tested.
+8. That the report gives the day's whole number is only tested.
+9. The morning has the same pouch, the same book and the same change set aside as you left at dusk.
+   Anyone in the book whom you'd have won over by finishing can still be won over. It's light 1, and the
+   takings and hearts are 0.
+10. A customer earns you a heart only as you finish their exchange. Those customers, and nobody else,
+    are tomorrow's regulars. Each calls once their bus has rolled in, at the same light and window, under
+    the same name, and for one bag more, up to three. But if someone else holds that window, they never
+    call. It's only tested that every bus rolls in before the green, that only someone in the book can
+    hold a window, and that everyone you win over gets a heart and keeps it until dusk.
 11. The kiosk leaves you holding the same amount, and changes nothing but the pieces in the pouch. A
-    pouch of ₵34 or more comes back as the small money, as many tens as the rest allows, and what's
-    left in the fewest pieces. A second visit changes nothing. Whatever the pouch is worth, it can then
-    make any one passenger's change up to that amount. That `b` works only at dusk is only tested, and
-    so are the exact pieces for less than ₵34.
-12. Nothing is proved about playing without `b`, beyond the rules above.
+    pouch of ₵34 or more comes back as (1)×8 (2)×8 [5]×2, as many tens as the rest allows, and what's
+    left in the fewest pieces. The exact pieces for less than ₵34 are only tested. A second visit changes
+    nothing. Straight after a visit, the pouch can make any one amount of change, up to its own worth.
+12. That the game plays as it used to if you never press `b` is only tested.
 
 It's also proved that jogging to the next caller never picks a window that has already crossed the line.
 
