@@ -34,3 +34,42 @@ These all do what README.md or NOTES.md says, but could hurt a player.
    the player does. The next report says "Kept 0 of 1 regular". Neither the screen nor the guide says why.
 4. **The guide can't be opened at dusk,** which is the only time that `b` and `t` work. `?` does nothing
    there, so a player can't look up `b` while choosing whether to press it.
+
+## 2027-01-07, at 067b5e4
+**No bug found.** This review looked where the one above didn't, and its four questions still stand.
+
+### What I tried
+- Ending the built game with SIGHUP, SIGINT, SIGQUIT and SIGTERM, each of which put the terminal back,
+  and by closing the terminal. It also starts and quits with `TERM` as dumb, vt100 or linux, with
+  `NO_COLOR` and with `LANG=C`.
+- Input that resembles `q`: a paste, Alt-Q, keypad 1, F2, terminal replies, control keys and bad UTF-8.
+  None ended the game.
+- Slow terminals. A red took 40.5 seconds at 11,500 bytes a second, and 47 at 2,000. Ten seconds under
+  SIGSTOP cost the player no time. While output is stalled, the clock runs on.
+- The traffic of 3,000 days, since reaching a window is only tested. Every bus rolled in within four
+  seconds, no window halted behind where she can jog, and every green ended in about seven seconds.
+- One run of 1,500 days, serving whoever she could and buying coins each night. No report was cut off,
+  and no call lacked a name.
+- A long book scrolled to its end in a pause, through shrinking and restoring the terminal, playing on,
+  dusk and `t`.
+- The last frames of a caller's heart and of their patience. A key takes effect on the next frame, so
+  space in the heart's very last frame (50 ms) wins no customer. I don't count that as a bug.
+
+### For the owner to decide
+None of these breaks a rule in SPEC.md, README.md or NOTES.md.
+
+1. **`r` throws away the day just played, and it's next to `t`,** which is pressed every night. It doesn't
+   ask, and can't be undone. On day 1, take Bright's [5] and keep the change. At dusk, press `r`. The
+   takings and the ₵2 owed are gone. Should it ask, or be another key? This goes with question 1 above.
+2. **Keeping someone's change wins them over, where handing it to them doesn't.** On day 1, wait at
+   Bright's window until the heart has gone. Finish the sale at once, and there's no heart. Take the [5],
+   let the bus leave and pay the ₵2 at light 3, and there's one. NOTES.md has this rule, but it rewards
+   holding back change that she could give, and the guide doesn't mention it.
+3. **A regular who's paid the next morning is never counted as kept.** Win Bright on day 1. On day 2,
+   take Bright's bill and keep the change. The report says "Kept 0 of 1 regular". Pay it on day 3, and
+   that report says "Kept 0 of 0 regulars", though Bright will look for her again. NOTES.md says so, but
+   a player would read it as a customer lost.
+4. **The number on a later day's report doesn't replay that day.** Win Bright on day 1, and press `t`.
+   That's day 2, but `--day 2` has no regulars, and its callers are at other windows: Zenab is on the
+   Achimota bus, and not the Lapaz. NOTES.md says that `--day` starts afresh, but `--help` offers to
+   "play the day that has this number", and the report doesn't give the number that the run began with.
