@@ -43,6 +43,8 @@ pub fn Game.lines(edit self) -> List<Text> {
   @screen().lines().map(line => line.words().list().join(" ")).filter(line => not line.is_empty())
 }
 
+pub fn Game.last_line(edit self) -> Text { @lines().last() else panic("the screen is blank") }
+
 // The counts on the screen's Pouch line, leaving out those that are 0.
 pub fn Game.pouch(edit self) -> Text {
   [line] = @lines().filter(line => line.starts_with("Pouch ")) else panic("there's no Pouch line")
@@ -97,6 +99,10 @@ pub fn Game.with_bright(handoffs: Int) -> Game {
 
 pub fn Game.skip_to_light(edit self, light_number: Int) {
   while @app.day.traffic.light_number < light_number { @app.day.tick() }
+}
+
+pub fn Game.wait_for_red(edit self, seconds_left: Int) {
+  while @app.day.traffic.light != :red(seconds_left * second) { @app.day.tick() }
 }
 
 // Lets the rest of the day pass, and returns the lights at which a call of this kind was made.

@@ -40,10 +40,6 @@ fn Game.lights_with_a_star(edit self) -> List<Int> {
   lights
 }
 
-fn Game.wait_for_red(edit self, seconds_left: Int) {
-  while @app.day.traffic.light != :red(seconds_left * second) { @app.day.tick() }
-}
-
 test "a regular calls with a ★ from when their bus has rolled in until it has left" {
   var game = expecting_bright()
   seat = brights_seat()
