@@ -1,5 +1,10 @@
 // The keys that throw play away ask first.
+import extra/tui { Event, Key, Mods }
 import ./game { Game }
+import ./passengers { Passengers }
+import ./seller { Seller }
+import ./till { Till }
+import ./traffic { Traffic }
 import ./units { second }
 
 const afresh = "Give up this run and start afresh? y yes any other key no"
@@ -63,4 +68,108 @@ test "q asks on every page, and after a no she's still on that page" {
   expect not game.session.has_quit() and game.lines() == page[..page.size - 1] + [Text(quit)]
   game.press(each("q", " ", "p", "?"))
   expect not game.session.has_quit() and game.lines() == page
+}
+
+// Every key but Ctrl-C, whether or not the game has a use for it.
+fn all_keys() -> List<Event> {
+  var keys: List<Key> = [:enter, :tab, :backspace, :escape, :insert, :delete, :function(1)]
+  keys += [:up, :down, :left, :right, :home, :end, :page_up, :page_down]
+  for code in 32..127 { keys.push(:char(Char(u8(code)))) }
+  [Mods.plain, :alt, :ctrl]
+    .flat_map(mods => keys.map(key => Event.key(key, mods)))
+    .filter(event => event != :key(:char('c'), :ctrl))
+}
+
+const yes = Event.key(:char('y'), :plain)
+
+fn Game.send(edit self, key: Event) {
+  @session.send_event(key)
+  _ = @screen()
+}
+
+fn Game.is_asking(edit self) -> Bool { @screen().contains("any other key no") }
+
+// How far the run has got. This only goes down if play is thrown away.
+fn Game.progress(self) -> (Int, Int, Int) {
+  if @session.has_quit() { return (0, 0, 0) }
+  traffic = @app.day.traffic
+  (@app.days_played, traffic.light_number, if traffic.light is :red(left) { -left } else { 0 })
+}
+
+fn Game.state(self) -> (Traffic, Passengers, Seller, Till) {
+  today = @app.day
+  (today.traffic, today.passengers, today.seller, today.till)
+}
+
+// Late on a first day, with a book that's long enough to scroll, and has been if it's shown.
+fn on_each_page() -> Game {
+  var game = Game.new()
+  game.run_up_debts(6)
+  if each(false, true) { game.skip_to_dusk() }
+  game.press(each("", "p", "?"))
+  game.press("\x1b[B")
+  game
+}
+
+test "on any page, no single key throws play away" {
+  start = on_each_page()
+  for key in all_keys() {
+    var game = copy start
+    game.send(key)
+    expect game.progress() >= start.progress()
+  }
+}
+
+test "on any page, any key but y withdraws a question and changes nothing" {
+  var start = on_each_page(), questions = 0
+  screen = start.screen()
+  for first in all_keys() {
+    var asked = copy start
+    asked.send(first)
+    if not asked.is_asking() { continue }
+
+    questions += 1
+    asked.wait(second)
+    for refusal in all_keys().filter(key => key != yes) {
+      var game = copy asked
+      game.send(refusal)
+      expect not game.session.has_quit()
+        and game.state() == start.state()
+        and game.screen() == screen
+    }
+  }
+
+  expect questions > 0
+}
+
+table GameKey | bytes: Str {
+  yes         | "y"
+  new_game    | "n"
+  replay      | "r"
+  quit        | "q"
+  tomorrow    | "t"
+  buy_coins   | "b"
+  pause       | "p"
+  help        | "?"
+  space       | " "
+}
+
+type Step = press(GameKey) | wait | skip_to_dusk
+
+test "in any order of keys, play is thrown away just when y answers a question" (
+  steps: List<Step>,
+) {
+  var game = Game.new()
+  game.wait(1)
+  for step in steps {
+    (before, was_asking) = (game.progress(), game.is_asking())
+    match step {
+      :press(key) => game.press(key.bytes)
+      :wait => game.wait(2)
+      :skip_to_dusk => game.skip_to_dusk()
+    }
+
+    expect (game.progress() < before) == (was_asking and step == :press(:yes))
+    if game.session.has_quit() { return }
+  }
 }
