@@ -28,6 +28,8 @@
     in the book holds it. Nobody else is a regular.
 11. The kiosk neither gains me nor costs me a cedi.
 12. If I never press `b`, every day plays as it did before there was a kiosk.
+13. Apart from Ctrl-C, and `q` in a terminal that's too small, no key throws play away unless I then
+    press `y`. Saying no changes nothing.
 
 ## Other rules
 - A bag costs ₵3, and a passenger wants one to three. The tray never runs out.
@@ -80,7 +82,9 @@
   only that line.
 - `r` replays the day from its own morning, and leaves nothing of the try that she gave up. So it undoes
   tonight's visit to the kiosk, and not last night's. `n` and `--day` start afresh.
-- Time stops in the guide, in a pause, and while the terminal is too small.
+- Time stops in the guide, in a pause, while a question is asked, and while the terminal is too small.
+- A question takes the place of the line of keys. A capital `Y`, Ctrl-Z and Ctrl-L say no like any other
+  key. While the terminal is too small to show a question, it can't be answered, and waits.
 - A day's number that's too long for the report's first line goes on the blank line below it, so
   nothing else moves.
 - The same first number and the same play give the same run of days. Different play can change the

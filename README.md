@@ -32,6 +32,9 @@ It needs a terminal of at least 80 by 24.
 | n | At dusk, start afresh on a random day. |
 | q | Quit. |
 
+`r`, `n` and `q` ask first. `y` goes ahead, and any other key says no and does nothing else. `q` quits at
+once before play has begun or while the terminal is too small, and Ctrl-C always does.
+
 ## What's proved
 These have the numbers of the rules in NOTES.md. The proofs cover what happens during a day, at the
 kiosk and overnight. They don't cover the keys, the clock or the screen, so it's only tested that each
@@ -70,6 +73,7 @@ play away, so no rule about keeping money or debts holds across them.
     left in the fewest pieces. The exact pieces for less than ₵34 are only tested. A second visit changes
     nothing. Straight after a visit, the pouch can make any one amount of change, up to its own worth.
 12. That the game plays as it used to if you never press `b` is only tested.
+13. That you're asked before play is thrown away, and that saying no changes nothing, are only tested.
 
 It's also proved that jogging to the next caller never picks a window that has already crossed the line.
 

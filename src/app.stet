@@ -1,8 +1,15 @@
 // The state of the game. This module knows nothing about the terminal.
 import ./day { Day }
 
-// Time passes only while she's `selling`.
-pub type Page = guide | selling | paused
+// Time passes only while she's `selling`, with no question to answer.
+pub type Page = opening_guide | guide | selling | paused
+
+// The ways to throw play away, and what's asked before each.
+pub table Question | wording: Str {
+  new_game         | "Give up this run and start afresh?"
+  replay_day       | "Give up today and play it again?"
+  quit             | "Quit? Nothing is saved."
+}
 
 pub data App {
   day_number: Int,        // This seeds the day's traffic and its passengers.
@@ -10,6 +17,7 @@ pub data App {
   morning: Day,           // The day as it began.
   day: Day,
   page: Page,
+  question: Question? = none,
 }
 
 pub fn App.new(day_number: Int, page: Page) -> App {

@@ -18,7 +18,7 @@ test "b turns the float into small money, a second press changes nothing, and r 
   game.press("b")
   expect game.screen() == once
 
-  game.press("r")
+  game.press("ry")
   expect game.lines()[0].starts_with("Light 1 of 6") and game.app.day_number == 1
   expect game.pouch() == float
 }
@@ -42,7 +42,7 @@ test "tomorrow begins with the coins that she bought, and r undoes only tonight'
 
   game.buy_coins()
   expect game.pouch() == "(1)×8 (2)×10 [5]×3"
-  game.press("r")
+  game.press("ry")
   expect game.lines()[0].starts_with("Light 1 of 6") and game.app.day_number == 2
   expect game.pouch() == "(1)×9 (2)×9 [5]×2"
 }

@@ -35,7 +35,7 @@ fn run_on_screen(edit app: App) -> ui.Ending {
 
 fn main() -> u8 {
   options = cli.read<Options>("chips") catch e { return cli.report(e) }
-  var app = App.new(options.day else random_day_number(), :guide)
+  var app = App.new(options.day else random_day_number(), :opening_guide)
   ending = run_on_screen(edit app) catch e {
     return io.report(1, "chips: can't use the terminal: {e}")
   }

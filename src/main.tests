@@ -10,18 +10,24 @@ with Env = FakeEnv.new(),
   Stdout, Console = FakeStdout.new(),
   Terminal = FakeTerminal.new()
 
-test "q quits, and the terminal is put back" {
+test "q and then y quits, and the terminal is put back" {
   // If the q were lost, the program would rightly keep running.
   run_as_written()
   Stdin.after(1s, " ")
-  Stdin.after(2s, "q")
+  Stdin.after(2s, "qy")
   expect main() == 0 and Terminal.mode is :normal
   expect Stdout.out.contains("Pouch")
 }
 
-test "Ctrl-C isn't a success" {
+test "q alone quits from the opening guide" {
   run_as_written()
-  Stdin.after(1s, "\x03")
+  Stdin.after(1s, "q")
+  expect main() == 0 and not Stdout.out.contains("Quit?")
+}
+
+test "Ctrl-C ends the game at once, even at a question, and isn't a success" {
+  run_as_written()
+  Stdin.after(1s, each("", " ", " q", " ?q") + "\x03")
   expect main() == 130
 }
 
@@ -41,7 +47,7 @@ test "a numbered day is played from the guide to dusk in under five minutes" {
   run_as_written()
   Env.arguments = ["--day", "4242"]
   Stdin.after(1s, " ")
-  Stdin.after(5m, "q")
+  Stdin.after(5m, "qy")
   expect main() == 0
   expect Stdout.out.contains("Dusk.") and Stdout.out.contains("4242")
 }
@@ -50,7 +56,7 @@ test "the lowest number is a day too, and the report gives all of it" {
   run_as_written()
   Env.arguments = ["--day=-9223372036854775808"]
   Stdin.after(1s, " ")
-  Stdin.after(5m, "q")
+  Stdin.after(5m, "qy")
   expect main() == 0 and Stdout.out.contains("-9223372036854775808")
 }
 
@@ -59,7 +65,7 @@ test "t at dusk leads to a second day, and its report" {
   Env.arguments = ["--day", "4242"]
   Stdin.after(1s, " ")
   Stdin.after(5m, "t")
-  Stdin.after(10m, "q")
+  Stdin.after(10m, "qy")
   expect main() == 0 and Stdout.out.contains("4243") and Stdout.out.contains("regulars")
 }
 
@@ -69,7 +75,7 @@ test "b at dusk changes the pouch that the report shows" {
   Stdin.after(1s, " ")
   Stdin.after(5m, "b")
   Stdin.after(301s, "\x0c")  // Ctrl-L redraws whole lines, and not just the cells that changed.
-  Stdin.after(302s, "q")
+  Stdin.after(302s, "qy")
   expect main() == 0 and Stdout.out.contains("b buy coins")
   expect Stdout.out.contains("(1)×8") and Stdout.out.contains("(2)×8")
 }
@@ -77,7 +83,7 @@ test "b at dusk changes the pouch that the report shows" {
 // Plays to dusk without --day, and returns the day's number from the report.
 fn unnumbered_day() -> Int {
   Stdin.after(1s, " ")
-  Stdin.after(5m, "q")
+  Stdin.after(5m, "qy")
   expect main() == 0
   output = Stdout.out.utf8_lossy()
   after_label = output.split_text("Day ").last() else panic("there's no report")

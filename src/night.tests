@@ -115,7 +115,7 @@ test "r replays the day from its own morning, and leaves nothing of the last try
   game.skip_to_tomorrow()
   first_try = game.screens_of_a_try()
   for _ in 0..2 {
-    game.press("r")
+    game.press("ry")
     expect game.screens_of_a_try() == first_try
   }
 }
@@ -124,7 +124,7 @@ test "n starts afresh" {
   var game = Game.with_bright(2)
   game.skip_to_tomorrow()
   game.skip_to_dusk()
-  game.press("n")
+  game.press("ny")
   expect game.lines().has(float) and game.lines().has("Book Nothing is owed.")
   var fresh = Game.new(game.app.day_number)
   expect game.screens_of_a_try() == fresh.screens_of_a_try()

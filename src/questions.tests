@@ -46,9 +46,7 @@ test "n and r ask in place of the keys at dusk, and only y goes ahead" {
 
 test "time stops while q asks, and the space that says no makes no handoff" {
   var game = Game.new(1)
-  game.wait_for_red(35)
   _ = game.go_to_first_caller()
-  game.wait_for_red(30)
   game.press("q")
   game.wait(10 * second)
   expect game.last_line() == quit and game.screen().contains("RED 30s")

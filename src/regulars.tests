@@ -174,7 +174,7 @@ test "r brings back the morning's regulars, and n has none" {
   _ = game.serve(3, is_bright)
   game.skip_to_dusk()
 
-  game.press("r")
+  game.press("ry")
   expect game.screen() == morning
   expect game.go_to(is_bright).order.bags == 2
   game.press("t")
@@ -183,10 +183,10 @@ test "r brings back the morning's regulars, and n has none" {
   idle.skip_to_dusk()
   expect game.screen() == idle.screen()
 
-  game.press("r")
+  game.press("ry")
   _ = game.serve(3, is_bright)
   game.skip_to_dusk()
-  game.press("n")
+  game.press("ny")
   expect game.lines().has("Pouch (1)×4 (2)×5 [5]×2 [10]×1 [20]×0 [50]×0")
   expect game.lines().has("Book Nothing is owed.") and game.lights_with_a_star().is_empty()
 }

@@ -1,10 +1,9 @@
 // What the screen shows, and what each key does.
 import extra/term_ui as ui
-import ./app { App, Page, random_day_number }
+import ./app { App, Question, random_day_number }
 import ./book
-import ./day { Day }
 import ./guide
-import ./look { faint, strong }
+import ./look { faint, strong, urgent }
 import ./panels
 import ./report
 import ./street
@@ -18,31 +17,67 @@ const least_rows = 24
 pub fn show(edit app: App) {
   ui.with_size((columns, rows) => {
     if columns < least_columns or rows < least_rows {
+      if ui.is_pressed(:char('q')) { ui.quit() }
       return ui.text(
         "The game waits until the terminal is {least_columns} by {least_rows}. Press q to quit."
       )
     }
 
     match app.page {
-      :guide => how_to_play(edit app.page)
-      :paused => paused(app.day, edit app.page)
+      :opening_guide | :guide => how_to_play(edit app)
+      :paused => paused(edit app)
       :selling if app.day.is_over() => dusk(edit app)
-      :selling => roadside(edit app.day, edit app.page)
+      :selling => roadside(edit app)
     }
   })
-
-  if ui.is_pressed(:char('q')) { ui.quit() }
 }
 
-fn key_help(text: Str) { ui.label(" {text}   q quit", style: faint) }
+// The last line of every page, which lists its keys unless a question is being asked.
+fn footer(edit app: App, keys: Str) {
+  if app.question is some(question) { return ask(edit app, question) }
 
-fn how_to_play(edit page: Page) {
+  ui.label(" {keys}   q quit", style: faint)
+  if ui.is_pressed(:char('q')) {
+    if app.page is :opening_guide { ui.quit() } else { app.question = :quit }
+  }
+}
+
+// This takes every key but Ctrl-C before the page above can act on it.
+fn ask(edit app: App, question: Question) {
+  ui.row(() => {
+    ui.label(" {question.wording}", style: urgent)
+    ui.label("   y yes   any other key no", style: faint)
+  })
+
+  ui.intercept_keys(event => {
+    match event {
+      :key(:char('c'), :ctrl) => return false
+      :key(:char('y'), :plain) => go_ahead(edit app, question)
+      :key(_, _) => {}
+      else => return false
+    }
+
+    app.question = none
+    true
+  })
+}
+
+fn go_ahead(edit app: App, question: Question) {
+  match question {
+    :new_game => app = App.new(random_day_number(), :selling)
+    :replay_day => app.replay_day()
+    :quit => ui.quit()
+  }
+}
+
+fn how_to_play(edit app: App) {
   guide.show()
-  key_help("space play")
-  if ui.is_pressed(:char(' ')) or ui.is_pressed(:char('?')) { page = :selling }
+  footer(edit app, "space play")
+  if ui.is_pressed(:char(' ')) or ui.is_pressed(:char('?')) { app.page = :selling }
 }
 
-fn paused(today: Day, edit page: Page) {
+fn paused(edit app: App) {
+  today = app.day
   panels.header(today)
   ui.column(height: :fill, gap: 1, padding: (1, 1), () => {
     count = today.till.tabs.size.with_noun("unfinished exchange", "unfinished exchanges")
@@ -50,18 +85,19 @@ fn paused(today: Day, edit page: Page) {
     book.in_full(today)
   })
 
-  key_help("space carry on   ↑ ↓ scroll")
-  if ui.is_pressed(:char(' ')) or ui.is_pressed(:char('p')) { page = :selling }
+  footer(edit app, "space carry on   ↑ ↓ scroll")
+  if ui.is_pressed(:char(' ')) or ui.is_pressed(:char('p')) { app.page = :selling }
 }
 
-fn roadside(edit today: Day, edit page: Page) {
-  if ui.every("tick", tick_time) { today.tick() }
+fn roadside(edit app: App) {
+  edit today = app.day
+  if app.question is none and ui.every("tick", tick_time) { today.tick() }
   if ui.is_pressed(:left) { today.head(:back) }
   if ui.is_pressed(:right) { today.head(:forward) }
   if ui.is_pressed(:char(' ')) { today.ask(:usual) }
   if ui.is_pressed(:char('o')) { today.ask(:even_if_marked) }
-  if ui.is_pressed(:char('p')) { page = :paused }
-  if ui.is_pressed(:char('?')) { page = :guide }
+  if ui.is_pressed(:char('p')) { app.page = :paused }
+  if ui.is_pressed(:char('?')) { app.page = :guide }
 
   panels.header(today)
   ui.canvas(height: :fixed(street.rows), (edit frame) => street.draw(edit frame, today))
@@ -69,15 +105,15 @@ fn roadside(edit today: Day, edit page: Page) {
   panels.news(today.news())
   panels.pouch(today.till.pouch)
   book.summary(today)
-  key_help("← → jog   space hand over   o sell and owe   p pause   ? help")
+  footer(edit app, "← → jog   space hand over   o sell and owe   p pause   ? help")
 }
 
 // Space does nothing here, since the player may still be pressing it as the day ends.
-fn dusk(edit state: App) {
-  report.show(state)
-  key_help("t tomorrow   b buy coins   n new game   r this day again   ↑ ↓ scroll")
-  if ui.is_pressed(:char('t')) { state.start_tomorrow() }
-  if ui.is_pressed(:char('b')) { state.day.buy_coins() }
-  if ui.is_pressed(:char('n')) { state = App.new(random_day_number(), :selling) }
-  if ui.is_pressed(:char('r')) { state.replay_day() }
+fn dusk(edit app: App) {
+  report.show(app)
+  footer(edit app, "t tomorrow   b buy coins   n new game   r this day again   ↑ ↓ scroll")
+  if ui.is_pressed(:char('t')) { app.start_tomorrow() }
+  if ui.is_pressed(:char('b')) { app.day.buy_coins() }
+  if ui.is_pressed(:char('n')) { app.question = :new_game }
+  if ui.is_pressed(:char('r')) { app.question = :replay_day }
 }

@@ -225,7 +225,7 @@ test "a day can be played again, and a stray space doesn't close the report" {
   game.skip_to_dusk()
   game.press(" ")
   expect game.screen().contains("₵0 for 0 bags") and game.screen().contains("Everyone is square")
-  game.press("r")
+  game.press("ry")
   expect game.screen().contains("Light 1 of 6   RED 40s") and game.app.day_number == 1
 }
 
@@ -240,7 +240,7 @@ test "r plays the very same day, and n plays another" {
   first = game.early_screen()
   game.skip_to_dusk()
   key = each("r", "n")
-  game.press(key)
+  game.press("{key}y")
   expect game.screen().contains("Light 1 of 6   RED 40s")
   expect (game.app.day_number == 123_456) == (key == "r")
   expect (game.early_screen() == first) == (key == "r")
@@ -267,10 +267,25 @@ test "the game waits for a terminal that's too small" {
   expect game.screen().contains("RED 40s")
 }
 
-test "q quits from every page" {
+test "q and then y quits from every page" {
   var game = Game.new()
   game.press(each("", "p", "?"))
   if each(false, true) { game.skip_to_dusk() }
+  game.press("qy")
+  expect game.session.has_quit()
+}
+
+test "in a terminal that's too small, q quits at once, and y doesn't answer a hidden question" {
+  var game = Game.new()
+  game.skip_to_dusk()
+  game.press(each("", "n", "r", "q"))
+  before = game.screen()
+  game.session.resize((79, 24))
+  game.press("y")
+  game.session.resize((80, 24))
+  expect game.screen() == before and not game.session.has_quit()
+
+  game.session.resize((79, 24))
   game.press("q")
   expect game.session.has_quit()
 }
