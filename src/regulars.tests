@@ -2,6 +2,7 @@
 import ./day { Call }
 import ./game { Game }
 import ./routes { Seat }
+import ./till { Order }
 import ./units { cell, second }
 
 fn is_bright(call: Call) -> Bool { call.order.name == "Bright" }
@@ -114,17 +115,75 @@ test "a regular comes at the light at which the exchange was finished" {
   expect call.order.bags == 2 and game.sign_over(call.seat) == "★"
 }
 
-test "a regular is lost if someone in the book holds their window, however soon she finishes" {
+// The morning of day 2, after a sale to Bright, and a bag left unpaid there at this later light.
+fn brights_window_held(since_light: Int) -> Game {
   var game = Game.with_bright(3)
+  _ = game.serve_at_brights_window(since_light, 1)
+  game.skip_to_tomorrow()
+  game
+}
+
+fn Game.serve_at_brights_window(edit self, light_number: Int, handoffs: Int) -> Order {
   seat = brights_seat()
-  game.skip_to_light(each(3, 5))
-  later = game.serve(1, call => call.seat == seat)
+  @skip_to_light(light_number)
+  order = @serve(handoffs, call => call.seat == seat).order
+  expect @app.day.traffic.light_number == light_number
+  order
+}
+
+// What's called for at Bright's window, with a ★, as soon as the bus has rolled in to this light.
+fn Game.regular_at(edit self, light_number: Int) -> Order {
+  seat = brights_seat()
+  @skip_to_light(light_number)
+  while not @app.day.traffic.seats_at_curb().has(seat) { @app.day.tick() }
+  expect @sign_over(seat) == "★"
+  @app.day.call_at(seat)?.order else panic("nobody is calling")
+}
+
+test "a regular whose window is held calls at the first stop after she has finished there" {
+  (finished_at, called_at) = each((1, 3), (3, 5))
+  var game = brights_window_held(each(3, 5))
+  var untouched = copy game
+  expect untouched.lights_with(is_bright).all(light_number => light_number >= 5)
+
+  _ = game.serve_at_brights_window(finished_at, 2)
+  var (stars, names) = (copy game, copy game)
+  expect stars.lights_with_a_star() == [called_at]
+  expect names.lights_with(is_bright).first() == called_at
+
+  order = game.regular_at(called_at)
+  expect order.name == "Bright" and order.bags == 2
+  _ = game.serve(3, is_bright)
+  expect game.lights_with_a_star().is_empty() and game.lines().has("Kept 1 of 1 regular")
+
+  game.press("t")
+  next = game.regular_at(called_at)
+  expect next.name == "Bright" and next.bags == 3
+}
+
+test "a regular is lost if their window is held at their bus's last stop" {
+  var game = brights_window_held(each(3, 5))
+  if each(false, true) { _ = game.serve_at_brights_window(5, 2) }
+  expect game.lights_with_a_star().is_empty() and game.lines().has("Kept 0 of 1 regular")
+}
+
+test "a regular who's put off never takes another's stop" {
+  var game = Game.with_bright(3)
+  second_name = game.serve_at_brights_window(3, 3).name
+  _ = game.serve_at_brights_window(5, 1)
   game.skip_to_tomorrow()
 
-  expect game.serve(2, call => call.seat == seat).order == later.order
-  expect game.app.day.traffic.light_number == 1 and game.app.day.till.tabs.is_empty()
-  expect game.app.day.call_at(seat) is none and game.lights_with_a_star().is_empty()
-  expect game.lines().has("Kept 0 of 1 regular")
+  finished_at = each(1, 3)
+  _ = game.serve_at_brights_window(finished_at, 2)
+  if finished_at == 1 {
+    expect game.regular_at(3).name == second_name
+    _ = game.serve_at_brights_window(3, 3)
+  }
+
+  expect game.regular_at(5).name == "Bright"
+  _ = game.serve(3, is_bright)
+  expect game.lights_with_a_star().is_empty()
+  expect game.lines().has("Kept {if finished_at == 1 { 2 } else { 1 }} of 2 regulars")
 }
 
 test "a regular who's left in the book has no ★ in the morning, and can still be won over" {
