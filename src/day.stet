@@ -3,7 +3,7 @@ import random { Rng }
 import ./cash { Cash }
 import ./kiosk
 import ./passengers {
-  Passengers, Place, Visit, has_distinct_names, has_met_regulars, name_at, name_in,
+  Passengers, Place, Visit, has_distinct_names, has_kept_promises, has_met_regulars, name_at, name_in,
 }
 import ./routes { Seat }
 import ./seller { Direction, Handing, Request, Seller, can_get_to }
@@ -254,8 +254,11 @@ pub fn Day.tick(edit self) {
   // Nobody's name changes while they're calling or in the book.
   claim is_nobody_renamed(old self, self)
 
-  // Each regular calls at their own light and window, and nobody else is a regular.
+  // Each regular calls at their own light and window or is put off, and nobody else is a regular.
   claim has_met_regulars(old @passengers, @passengers, @traffic)
+
+  // No regular is lost while a stop is left for them.
+  claim has_kept_promises(old @passengers, @passengers)
 
   // A customer is won over only as their exchange is finished, for that light and that window.
   claim has_won_only_at_finish(old self, self)

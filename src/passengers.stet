@@ -177,19 +177,56 @@ spec fn is_due(visit: Visit, traffic: Traffic) -> Bool {
     and traffic.seats_at_curb().has(visit.seat)
 }
 
+// Whether this is its bus's first stop after that light with no regular due at its window.
+spec fn Passengers.is_first_free_stop(self, visit: Visit, after_light: Int) -> Bool {
+  seat = visit.seat
+  after_light < visit.light_number <= 6
+    and seat.route.stops_at(visit.light_number)
+    and not @expected.has(visit)
+    and every light_number in after_light + 1..visit.light_number {
+      if seat.route.stops_at(light_number) { @expected.has(Visit { seat, light_number }) }
+    }
+}
+
+// A regular who's due either calls, or is still expected at a later stop, unless their window is
+// held and each of those stops was already another regular's.
+pub spec fn has_kept_promises(before: Passengers, after: Passengers) -> Bool {
+  every visit, regular in before.expected {
+    seat = visit.seat
+    after.expected.get(visit) == regular
+      or after.is_calling(seat, regular)
+      or (any light_number in visit.light_number + 1..7 {
+        after.expected.get(Visit { seat, light_number }) == regular
+      })
+      or before.at(seat) is not none
+        and every light_number in visit.light_number + 1..7 {
+          if seat.route.stops_at(light_number) { before.expected.has(Visit { seat, light_number }) }
+        }
+  }
+}
+
 pub spec fn has_met_regulars(before: Passengers, after: Passengers, traffic: Traffic) -> Bool {
-  // A regular is expected until their bus is at the curb at their own light. Then they call, unless
-  // someone else holds the window.
+  // A regular calls once their bus is at the curb at their own light, unless someone else holds the
+  // window.
   is_nobody_missed = every visit, regular in before.expected {
     if is_due(visit, traffic) {
-      not after.expected.has(visit)
-        and (after.is_calling(visit.seat, regular) or before.at(visit.seat) is not none)
-    } else {
-      after.expected.get(visit) == regular
+      after.is_calling(visit.seat, regular) or before.at(visit.seat) is not none
     }
   }
 
-  is_nobody_added = every visit, _ in after.expected { before.expected.has(visit) }
+  // If it's held, they move to the first free stop. Nobody else is added, moved or dropped.
+  is_rightly_expected = every visit: Visit {
+    now = Visit { seat: visit.seat, light_number: traffic.light_number }
+    is_held = is_due(now, traffic) and before.at(visit.seat) is not none
+    after.expected.get(visit) == if is_due(visit, traffic) {
+      none
+    } else if is_held and before.is_first_free_stop(visit, now.light_number) {
+      before.expected.get(now)
+    } else {
+      before.expected.get(visit)
+    }
+  }
+
   is_no_stranger_starred = every seat: Seat {
     if after.at(seat) is some(:regular(_)) and after.at(seat) != before.at(seat) {
       before.expected.get(Visit { seat, light_number: traffic.light_number }) is some(regular)
@@ -197,7 +234,7 @@ pub spec fn has_met_regulars(before: Passengers, after: Passengers, traffic: Tra
     }
   }
 
-  is_nobody_missed and is_nobody_added and is_no_stranger_starred
+  is_nobody_missed and is_rightly_expected and is_no_stranger_starred
 }
 
 // Nobody gives up while she's `attending` to them, and a passenger with a tab keeps their seat.
@@ -222,6 +259,7 @@ pub fn Passengers.tick(edit self, traffic: Traffic, till: Till, attending: Seat?
   }
 
   claim has_met_regulars(old self, self, traffic)
+  claim has_kept_promises(old self, self)
   claim identical(@won_over, old @won_over)
 
   @pass_time(traffic, till, attending)

@@ -20,7 +20,9 @@ type Run {
   regulars: Set<Seat> = Set(),
   won_over: List<Customer> = [],
   kept: Int = 0,
-  shut_out: Int = 0,  // The regulars of any day whose window was held.
+  // The times, on any day, that a regular's window was held, with a stop left and without.
+  put_off: Int = 0,
+  shut_out: Int = 0,
 }
 
 fn Run.new(day_number: Int) -> Run { Run { game: Game.new(day_number) } }
@@ -78,7 +80,7 @@ fn Run.watch_arrivals(edit self, before: Day, today: Day) {
     order = today.call_at(customer.seat)?.order else panic("{customer.name} didn't call")
     if before.till.tabs.get(customer.seat) is some(tab) {
       expect order == tab.order and order.name != customer.name
-      @shut_out += 1
+      @find_later_stop(customer)
     } else {
       expect order.name == customer.name and order.bags == [2, 3, 3][customer.last_bags - 1]
       @regulars.add(customer.seat)
@@ -86,6 +88,19 @@ fn Run.watch_arrivals(edit self, before: Day, today: Day) {
   }
 
   @expected.retain(customer => not customer.is_due(today, at_curb))
+}
+
+fn Run.find_later_stop(edit self, customer: Customer) {
+  taken = @expected.filter(other => other.seat == customer.seat).map(other => other.light_number)
+  for light_number in [customer.light_number + 2, customer.light_number + 4] {
+    if light_number <= 6 and not taken.has(light_number) {
+      @expected.push(Customer { ..customer, light_number })
+      @put_off += 1
+      return
+    }
+  }
+
+  @shut_out += 1
 }
 
 fn Customer.is_due(self, today: Day, at_curb: [Seat]) -> Bool {
@@ -168,7 +183,7 @@ test "the rules hold from day to day, whatever keys are pressed" {
   }
 
   // Each of these runs really does have regulars whose windows are held.
-  expect run.shut_out > 0
+  expect run.put_off > 0 and run.shut_out > 0
 }
 
 test "the rules hold from day to day when she buys coins, whatever is set aside" {
