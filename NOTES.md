@@ -24,10 +24,10 @@
    changes while they're any of those.
 8. The report gives the whole number of the day that I played.
 9. The night changes nothing: every piece and every entry in the book is there in the morning.
-10. Every customer whom the report counts calls tomorrow at their own light and window, unless someone
-    in the book holds it. Nobody else is a regular.
+10. Every customer whom the report counts calls as a regular exactly once tomorrow, unless their window
+    is held and no stop is left for them. Nobody else is a regular.
 11. The kiosk neither gains me nor costs me a cedi.
-12. If I never press `b`, every day plays as it did before there was a kiosk.
+12. If I never press `b`, the kiosk makes no difference to how any day plays.
 13. Apart from Ctrl-C, and `q` in a terminal that's too small, no key throws play away unless I then
     press `y`. Saying no changes nothing.
 
@@ -67,8 +67,10 @@
 - A regular wants one bag more than last time, up to three, and holds up money as any caller might for
   that many. They wait until their bus leaves, and are lost if she never passes them a bag.
 - A regular's ★ stands in for the heart and its timer, so like them it goes once the bag is up.
-- If someone in the book holds a regular's window as the bus rolls in, the regular is lost, however
-  soon she finishes with them. A lost regular's name is free again.
+- If someone in the book holds a regular's window as the bus rolls in, the regular is put off to that
+  bus's first later stop today at which no other regular is due at that window. They keep their name,
+  bags and ★, every rule for regulars applies at that stop, and they can be put off again. If no such
+  stop is left, they're lost. A lost regular's name is free again.
 - A regular who's still in the book at dusk isn't counted as kept, on that day or the next, and has no
   ★ in the morning. Finishing their exchange still wins them over.
 - At dusk, and only then, `t` starts the next day. Its number is one higher, and 0 follows the largest.

@@ -6,8 +6,8 @@ lights, or about five minutes. It ends with your takings, your unfinished exchan
 of customers who will look for you tomorrow.
 
 Then you can play on. Your pouch and your book carry over, and those customers come back as regulars,
-marked ★. They wait until their bus leaves, and want one bag more, up to three. Nothing is saved when
-you quit.
+marked ★. They wait until their bus leaves, and want one bag more, up to three. If someone in your book
+has their window, they try a later stop. Nothing is saved when you quit.
 
 Before you go home, you can buy coins. The kiosk counts your pouch back to you for free: first ₵34 as
 (1)×8 (2)×8 [5]×2, then tens, then what's left in the fewest pieces. Change that's set aside for a
@@ -65,14 +65,16 @@ play away, so no rule about keeping money or debts holds across them.
    takings and hearts are 0.
 10. A customer earns you a heart only as you finish their exchange. Those customers, and nobody else,
     are tomorrow's regulars. Each calls once their bus has rolled in, at the same light and window, under
-    the same name, and for one bag more, up to three. But if someone else holds that window, they never
-    call. It's only tested that every bus rolls in before the green, that only someone in the book can
-    hold a window, and that everyone you win over gets a heart and keeps it until dusk.
+    the same name, and for one bag more, up to three, and isn't expected again. But if someone else holds
+    that window, they're put off to that bus's first later stop with no regular due there. They miss
+    their call only if there's no such stop. It's only tested that every bus rolls in before the green,
+    that only someone in the book can hold a window, and that everyone you win over gets a heart and
+    keeps it until dusk.
 11. The kiosk leaves you holding the same amount, and changes nothing but the pieces in the pouch. A
     pouch of ₵34 or more comes back as (1)×8 (2)×8 [5]×2, as many tens as the rest allows, and what's
     left in the fewest pieces. The exact pieces for less than ₵34 are only tested. A second visit changes
     nothing. Straight after a visit, the pouch can make any one amount of change, up to its own worth.
-12. That the game plays as it used to if you never press `b` is only tested.
+12. That the kiosk makes no difference if you never press `b` is only tested.
 13. That you're asked before play is thrown away, and that saying no changes nothing, are only tested.
 
 It's also proved that jogging to the next caller never picks a window that has already crossed the line.
@@ -91,7 +93,7 @@ It's also proved that jogging to the next caller never picks a window that has a
 - That nothing is cut off at 80 by 24, through a hundred days with or without buying coins, and with
   the most hearts and the fullest book.
 - That a first day has the calls that it had before there was a second, and that ten days without `b`
-  play as they did before there was a kiosk.
+  match a recorded run.
 - That the game doesn't crash. Overflow, indexes and that a payment covers its order are checked at
   run time, where the compiler hasn't ruled them out.
 

@@ -3,7 +3,8 @@ import random { Rng }
 import ./cash { Cash }
 import ./kiosk
 import ./passengers {
-  Passengers, Place, Visit, has_distinct_names, has_kept_promises, has_met_regulars, name_at, name_in,
+  Passengers, Place, Visit, has_distinct_names, has_kept_promises, has_met_regulars, name_at,
+  name_in,
 }
 import ./routes { Seat }
 import ./seller { Direction, Handing, Request, Seller, can_get_to }

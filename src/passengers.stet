@@ -3,7 +3,7 @@ import random { Rng }
 import ./cash { Cash, Piece }
 import ./routes { Seat }
 import ./till { Bags, Order, Till, most_bags }
-import ./traffic { Traffic }
+import ./traffic { Traffic, lights_in_a_day }
 import ./units { second }
 
 pub const patience = 16 * second
@@ -188,6 +188,18 @@ spec fn Passengers.is_first_free_stop(self, visit: Visit, after_light: Int) -> B
     }
 }
 
+// Who is due at this visit, once its bus has rolled in to that light. A regular whose window is
+// held moves to the first free stop, and nobody else is added or moved.
+spec fn Passengers.expected_after_stop(self, visit: Visit, light_number: Int) -> Regular? {
+  if visit.light_number == light_number {
+    none
+  } else if @at(visit.seat) is not none and @is_first_free_stop(visit, light_number) {
+    @expected.get(Visit { ..visit, light_number })
+  } else {
+    @expected.get(visit)
+  }
+}
+
 // A regular who's due either calls, or is still expected at a later stop, unless their window is
 // held and each of those stops was already another regular's.
 pub spec fn has_kept_promises(before: Passengers, after: Passengers) -> Bool {
@@ -198,10 +210,9 @@ pub spec fn has_kept_promises(before: Passengers, after: Passengers) -> Bool {
       or (any light_number in visit.light_number + 1..7 {
         after.expected.get(Visit { seat, light_number }) == regular
       })
-      or before.at(seat) is not none
-        and every light_number in visit.light_number + 1..7 {
-          if seat.route.stops_at(light_number) { before.expected.has(Visit { seat, light_number }) }
-        }
+      or before.at(seat) is not none and every light_number in visit.light_number + 1..7 {
+        if seat.route.stops_at(light_number) { before.expected.has(Visit { seat, light_number }) }
+      }
   }
 }
 
@@ -214,17 +225,14 @@ pub spec fn has_met_regulars(before: Passengers, after: Passengers, traffic: Tra
     }
   }
 
-  // If it's held, they move to the first free stop. Nobody else is added, moved or dropped.
   is_rightly_expected = every visit: Visit {
-    now = Visit { seat: visit.seat, light_number: traffic.light_number }
-    is_held = is_due(now, traffic) and before.at(visit.seat) is not none
-    after.expected.get(visit) == if is_due(visit, traffic) {
-      none
-    } else if is_held and before.is_first_free_stop(visit, now.light_number) {
-      before.expected.get(now)
-    } else {
-      before.expected.get(visit)
-    }
+    is_at_curb = traffic.light is :red(_) and traffic.seats_at_curb().has(visit.seat)
+    after.expected.get(visit)
+      == if is_at_curb {
+        before.expected_after_stop(visit, traffic.light_number)
+      } else {
+        before.expected.get(visit)
+      }
   }
 
   is_no_stranger_starred = every seat: Seat {
@@ -270,8 +278,12 @@ pub fn Passengers.tick(edit self, traffic: Traffic, till: Till, attending: Seat?
     invariant if has_distinct_names(old self, till) { has_distinct_names(self, till) }
     invariant identical(@won_over, before.won_over)
     invariant every visit: Visit {
-      is_done = visit.light_number == traffic.light_number and seats[..done].has(visit.seat)
-      @expected.get(visit) == if is_done { none } else { before.expected.get(visit) }
+      @expected.get(visit)
+        == if seats[..done].has(visit.seat) {
+          before.expected_after_stop(visit, traffic.light_number)
+        } else {
+          before.expected.get(visit)
+        }
     }
 
     invariant every other: Seat {
@@ -314,12 +326,17 @@ fn Passengers.pass_time(edit self, traffic: Traffic, till: Till, attending: Seat
   }
 }
 
-// A regular has one chance, as their bus rolls in, and is lost if someone else holds the window.
+// A regular calls as their bus rolls in, and is put off if someone else holds the window.
 fn Passengers.invite_call(edit self, visit: Visit, till: Till, edit rng: Rng) {
   claim if has_distinct_names(old self, till) { has_distinct_names(self, till) }
   claim identical(@won_over, old @won_over)
   claim every other: Visit {
-    @expected.get(other) == if other == visit { none } else { (old @expected).get(other) }
+    @expected.get(other)
+      == if other.seat == visit.seat {
+        (old self).expected_after_stop(other, visit.light_number)
+      } else {
+        (old @expected).get(other)
+      }
   }
 
   claim every seat: Seat {
@@ -335,7 +352,21 @@ fn Passengers.invite_call(edit self, visit: Visit, till: Till, edit rng: Rng) {
   }
 
   expected = @expected.swap_remove(visit)
-  if @by_seat.has(visit.seat) { return }
+  if @by_seat.has(visit.seat) {
+    if expected is some(regular) and @next_free_stop(visit) is some(later) {
+      @expected[later] = regular
+
+      // Their name moves with them to that stop.
+      prove every place: Place {
+        came_from = if place == :expected(later) { Place.expected(visit) } else { place }
+        name_in(self, till, place) is none
+          or place != :expected(visit)
+            and name_in(self, till, place) == name_in(old self, till, came_from)
+      }
+    }
+
+    return
+  }
 
   if expected is some(regular) {
     @by_seat[visit.seat] = :regular(regular.order(edit rng))
@@ -355,6 +386,27 @@ fn Passengers.invite_call(edit self, visit: Visit, till: Till, edit rng: Rng) {
   } else if rng.below(quiet_ticks) == 0 {
     @by_seat[visit.seat] = :calling(@new_order(till, edit rng), 0)
   }
+}
+
+// The bus's first later stop today at which no regular is due at this window.
+fn Passengers.next_free_stop(self, visit: Visit) -> Visit? {
+  claim every later: Visit {
+    (result == later)
+      == (later.seat == visit.seat and @is_first_free_stop(later, visit.light_number))
+  }
+
+  for light_number in visit.light_number + 1..lights_in_a_day + 1 {
+    invariant every passed in visit.light_number + 1..light_number {
+      if visit.seat.route.stops_at(passed) {
+        @expected.has(Visit { ..visit, light_number: passed })
+      }
+    }
+
+    later = Visit { ..visit, light_number }
+    if visit.seat.route.stops_at(light_number) and not @expected.has(later) { return later }
+  }
+
+  none
 }
 
 fn Regular.order(self, edit rng: Rng) -> Order {

@@ -99,13 +99,15 @@ test "a name is found for every visit of the day, with every seat in the book as
 }
 
 test "a regular's name is skipped while they're expected or calling, and is free if they're lost" {
-  expected = Map.of_pairs([(visits[0], Regular { name: "Ama", bags: 2 })])
+  visit = Visit { ..visits[0], light_number: each(1, 3, 5) }
+  expected = Map.of_pairs([(visit, Regular { name: "Ama", bags: 2 })])
   var passengers = Passengers { expected, next_name: 0 }, rng = random.new(1)
   till = Till.new(Cash {})
   (is_held, has_rolled_in) = (each(false, true), each(false, true))
-  if is_held { passengers.serve(visits[0].seat) }
-  if has_rolled_in { passengers.invite_call(visits[0], till, edit rng) }
-  expect passengers.next_free_name(till) == if is_held and has_rolled_in { "Ama" } else { "Kofi" }
+  if is_held { passengers.serve(visit.seat) }
+  if has_rolled_in { passengers.invite_call(visit, till, edit rng) }
+  is_lost = is_held and has_rolled_in and visit.light_number == 5
+  expect passengers.next_free_name(till) == if is_lost { "Ama" } else { "Kofi" }
 }
 
 test "a regular holds up what any caller might for that many bags, and as often" {
