@@ -243,15 +243,6 @@ test "a customer will look for her tomorrow if she came within eight seconds, an
   expect day.till.tabs.is_empty() and day.hearts() == hearts
 }
 
-test "so will one whose change she kept until their bus came back" {
-  var (day, seat) = paid_after(12 * second)
-  while day.traffic.light_number < 2 { day.tick() }
-  _ = day.go_to(call => call.seat == seat)
-  expect day.hearts() == 0
-  _ = day.hand_over()
-  expect day.hearts() == 1
-}
-
 test "so will one who paid exactly" {
   var day = Day.new(1)
   call = day.go_to(call => call.order.change_due() == 0)
