@@ -235,6 +235,18 @@ spec fn has_won_only_at_finish(before: Day, after: Day) -> Bool {
   }
 }
 
+// A finished exchange adds its customer to tomorrow's just if they were won over.
+spec fn has_won_as_settled(before: Day, after: Day) -> Bool {
+  every seat, tab in before.till.tabs {
+    visit = Visit { seat, light_number: after.traffic.light_number }
+    if before.passengers.is_won_over(seat) and not after.till.tabs.has(seat) {
+      after.passengers.won_over.get(visit)?.name == tab.order.name
+    } else {
+      after.passengers.won_over.get(visit) == before.passengers.won_over.get(visit)
+    }
+  }
+}
+
 pub fn Day.tick(edit self) {
   // Nothing in the book changes unless she's at that window, so a debt outlasts its bus's absence.
   claim every seat: Seat {
@@ -263,6 +275,27 @@ pub fn Day.tick(edit self) {
 
   // A customer is won over only as their exchange is finished, for that light and that window.
   claim has_won_only_at_finish(old self, self)
+
+  // Whether they will be is settled as their bag goes up, by their heart or their ★.
+  claim every seat: Seat {
+    if @till.tabs.has(seat) and not (old @till).tabs.has(seat) {
+      @passengers.is_won_over(seat) == (old @passengers).has_heart_or_star(seat)
+    }
+  }
+
+  // A heart doesn't come or go while the bag is on its way, so it's the one that she began with.
+  claim if (old @seller).handing is some(handing)
+      and @traffic.bus(handing.seat.route) is not none
+      and not @till.tabs.has(handing.seat) {
+    @passengers.at(handing.seat) == (old @passengers).at(handing.seat)
+  }
+
+  // Once they're in the book, no delay wins or loses them.
+  claim every seat, _ in (old @till).tabs {
+    @passengers.is_won_over(seat) == (old @passengers).is_won_over(seat)
+  }
+
+  claim has_won_as_settled(old self, self)
 
   claim @till.float == (old @till).float and @till.earlier_takings == (old @till).earlier_takings
   claim is_next_tick(old @traffic, @traffic)

@@ -148,6 +148,10 @@ pub spec fn Passengers.is_calling(self, seat: Seat, regular: Regular) -> Bool {
   @at(seat) is some(:regular(order)) and order.name == regular.name and order.bags == regular.bags
 }
 
+pub spec fn Passengers.has_heart_or_star(self, seat: Seat) -> Bool {
+  @at(seat) is some(:regular(_)) or @at(seat) is some(:calling(_, waited)) and waited < 8 * second
+}
+
 pub fn Passengers.serve(edit self, seat: Seat) {
   loyalty: Loyalty = match @at(seat) {
     some(:regular(_)) => :regular
@@ -249,14 +253,14 @@ pub spec fn has_met_regulars(before: Passengers, after: Passengers, traffic: Tra
 pub fn Passengers.tick(edit self, traffic: Traffic, till: Till, attending: Seat?, edit rng: Rng) {
   claim if attending is some(seat)
       and traffic.bus(seat.route) is not none
-      and (old self).order_at(seat) is some(order) {
-    @order_at(seat) == order
+      and (old self).order_at(seat) is not none {
+    @at(seat) == (old self).at(seat)
   }
 
   claim if has_distinct_names(old self, till) { has_distinct_names(self, till) }
   claim every seat: Seat {
     if till.tabs.has(seat) and (old self).at(seat) is some(:served(_)) {
-      @at(seat) is some(:served(_))
+      @at(seat) == (old self).at(seat)
     }
   }
 
@@ -307,9 +311,8 @@ fn Passengers.pass_time(edit self, traffic: Traffic, till: Till, attending: Seat
   claim every seat: Seat {
     is_aboard = traffic.bus(seat.route) is not none or till.tabs.has(seat)
     match if is_aboard { (old self).at(seat) } else { none } {
-      some(:calling(order, _)) => @at(seat) is some(:calling(same, _)) and same == order
-        or @at(seat) is some(:given_up) and attending != seat
-      some(:served(_)) => @at(seat) is some(:served(_))
+      some(:calling(order, _)) if attending != seat =>
+        @at(seat) is some(:given_up) or @at(seat) is some(:calling(same, _)) and same == order
       unchanged => @at(seat) == unchanged
     }
   }
