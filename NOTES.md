@@ -30,6 +30,7 @@
 12. If I never press `b`, the kiosk makes no difference to how any day plays.
 13. Apart from Ctrl-C, and `q` in a terminal that's too small, no key throws play away unless I then
     press `y`. Saying no changes nothing.
+14. When I hand over change makes no difference to whether that customer is won over.
 
 ## Other rules
 - A bag costs ₵3, and a passenger wants one to three. The tray never runs out.
@@ -59,9 +60,8 @@
 - The 48 usual names come round in turn, skipping those that rule 7 says are in use. A spare name is
   given only when all 48 are. That changes nothing else about a call, and none is held back for want
   of a name.
-- A customer will look for her tomorrow if their exchange is finished, and she began it within eight
-  seconds of their call, or kept their change until their bus returned, or they called as a regular.
-  A night in the book doesn't change that.
+- A customer will look for her tomorrow just if their exchange is finished, and she began it while their
+  heart showed, which is for eight seconds, or they called as a regular. She begins as the bag starts up.
 - A regular comes at the light at which their exchange was finished, and calls as soon as their bus
   has rolled in. No stranger calls from that window at that light.
 - A regular wants one bag more than last time, up to three, and holds up money as any caller might for

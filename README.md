@@ -68,14 +68,16 @@ play away, so no rule about keeping money or debts holds across them.
     the same name, and for one bag more, up to three, and isn't expected again. But if someone else holds
     that window, they're put off to that bus's first later stop with no regular due there. They miss
     their call only if there's no such stop. It's only tested that every bus rolls in before the green,
-    that only someone in the book can hold a window, and that everyone you win over gets a heart and
-    keeps it until dusk.
+    that only someone in the book can hold a window, and that no customer whom you win over takes
+    another's place in tomorrow's list.
 11. The kiosk leaves you holding the same amount, and changes nothing but the pieces in the pouch. A
     pouch of ₵34 or more comes back as (1)×8 (2)×8 [5]×2, as many tens as the rest allows, and what's
     left in the fewest pieces. The exact pieces for less than ₵34 are only tested. A second visit changes
     nothing. Straight after a visit, the pouch can make any one amount of change, up to its own worth.
 12. That the kiosk makes no difference if you never press `b` is only tested.
 13. That you're asked before play is thrown away, and that saying no changes nothing, are only tested.
+14. A finished exchange wins its customer just if they had a heart or a ★ as you began to pass up their
+    bag. How long you then take over the bill or the change makes no difference, even overnight.
 
 It's also proved that jogging to the next caller never picks a window that has already crossed the line.
 

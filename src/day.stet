@@ -404,11 +404,19 @@ fn Day.continue_handoff(edit self, take handing: Handing) {
       or name_at(@passengers, @till, seat) == name_at(old @passengers, old @till, seat)
   }
 
+  claim if @till.tabs.has(handing.seat) and not (old @till).tabs.has(handing.seat) {
+    @passengers.is_won_over(handing.seat) == (old @passengers).has_heart_or_star(handing.seat)
+  }
+
   claim has_won_only_at_finish(old self, self)
+  claim has_won_as_settled(old self, self)
   claim identical(@passengers.expected, (old @passengers).expected)
   claim every seat: Seat {
     @passengers.at(seat) == (old @passengers).at(seat)
-      or seat == handing.seat and @passengers.at(seat) is some(:served(_))
+      or seat == handing.seat
+        and @till.tabs.has(seat)
+        and not (old @till).tabs.has(seat)
+        and @passengers.at(seat) is some(:served(_))
   }
 
   claim has_same_other_tabs(old @till, @till, handing.seat)

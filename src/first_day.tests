@@ -1,4 +1,4 @@
-// A first day plays as it did when a game was only one day long. The checksums come from that game.
+// Apart from who is won over, a first day plays as it did when a game was only one day long.
 import random
 import ./day { Day }
 
@@ -33,12 +33,12 @@ test "with random keys, a first day has the same calls and takings, whatever the
       }
 
       today.tick()
-      add_to(edit checksum, "{today.till.takings} {today.till.pouch.counts} {today.hearts()}")
+      add_to(edit checksum, "{today.till.takings} {today.till.pouch.counts}")
       for call in today.calls() {
         add_to(edit checksum, "{call.position} {call.order.bags} {call.order.payment}")
       }
     }
   }
 
-  expect checksum == 9757032224639378282
+  expect checksum == 15171196873624287820
 }

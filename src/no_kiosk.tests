@@ -24,5 +24,5 @@ test "if she never presses b, days of random keys have the same calls, pouch and
     game.press("t")
   }
 
-  expect checksum == 16544363630014062753
+  expect checksum == 977405718176353523
 }

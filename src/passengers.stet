@@ -322,10 +322,6 @@ fn Passengers.pass_time(edit self, traffic: Traffic, till: Till, attending: Seat
     if passenger is :calling(order, waited) and attending != seat {
       passenger = if waited + 1 < patience { :calling(order, waited + 1) } else { :given_up }
     }
-
-    // Whoever rides off without their change will be won over if she keeps it for them.
-    is_left_owed = traffic.bus(seat.route) is none and till.next_handoff(seat) == :change
-    if is_left_owed and passenger is :served(:indifferent) { passenger = :served(:won_over) }
   }
 }
 

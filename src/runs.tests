@@ -18,6 +18,8 @@ type Run {
   expected: List<Customer> = [],
   // The seats of the regulars who have called today, until they finish or leave with no bag.
   regulars: Set<Seat> = Set(),
+  // Whether a heart or a ★ showed as she last began to pass a bag to each seat, on any day.
+  began_in_time: Map<Seat, Bool> = Map(),
   won_over: List<Customer> = [],
   kept: Int = 0,
   // The times, on any day, that a regular's window was held, with a stop left and without.
@@ -53,6 +55,7 @@ fn Run.watch_sales(edit self, before: Day, today: Day) {
     if today.till.tabs.has(seat) { continue }
 
     some(:sold(order, _, is_won_over)) = today.news() else panic("there's no news of the sale")
+    expect is_won_over == @began_in_time[seat]
     if @regulars.has(seat) {
       expect is_won_over
       @kept += 1
@@ -65,6 +68,11 @@ fn Run.watch_sales(edit self, before: Day, today: Day) {
   }
 
   expect today.hearts() == @won_over.size
+  if today.seller.handing is some(handing) and handing.handoff == :bag and handing.done == 0 {
+    has_heart =
+      today.passengers.at(handing.seat) is some(:calling(_, waited)) and waited < 8 * second
+    @began_in_time[handing.seat] = has_heart or @regulars.has(handing.seat)
+  }
 }
 
 fn Run.watch_arrivals(edit self, before: Day, today: Day) {
