@@ -193,7 +193,7 @@ test "a regular who's left in the book has no ★ in the morning, and can still 
   expect game.sign_over(seat) == ""
   game.skip_to_dusk()
   expect game.lines().has("Tomorrow 0 customers will look for you")
-  expect game.lines().has("Kept 0 of 1 regular")
+  expect game.lines().has("Kept 1 of 1 regular")
 
   game.press("t")
   _ = game.go_to(is_bright)
@@ -204,7 +204,25 @@ test "a regular who's left in the book has no ★ in the morning, and can still 
   expect game.lines().has("Kept 0 of 0 regulars")
 }
 
-test "a regular who rides off in the middle of a sale is kept if it's finished that day" {
+test "a regular who's owed change at dusk is kept that day, and gets their heart when it's paid" {
+  var game = expecting_bright()
+  expect game.serve(2, is_bright).order.payment.text() == "[10]"
+  game.skip_to_dusk()
+  expect game.lines().has("Kept 1 of 1 regular") and game.screen().contains("You owe Bright ₵4")
+  expect game.lines().has("Tomorrow 0 customers will look for you")
+
+  game.press("t")
+  _ = game.serve_at_brights_window(1, 1)
+  game.skip_to_dusk()
+  expect game.lines().has("Kept 0 of 0 regulars")
+  expect game.lines().has("Tomorrow 1 customer will look for you")
+
+  game.press("t")
+  order = game.regular_at(1)
+  expect order.name == "Bright" and order.bags == 3
+}
+
+test "a regular who rides off in the middle of a sale, and finishes it that day, is kept once" {
   handoffs = each(1, 2)
   var game = expecting_bright()
   game.wait_for_red(10)
