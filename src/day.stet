@@ -101,7 +101,7 @@ pub fn Day.next_morning(self, seed: Int) -> Day {
   claim every seat: Seat { result.passengers.at(seat) is none or @till.tabs.has(seat) }
 
   claim result.traffic.light_number == 1 and result.traffic.light == :red(40 * second)
-  claim result.till.takings == 0 and result.hearts() == 0
+  claim result.till.takings == 0 and result.hearts() == 0 and result.passengers.regulars_kept == 0
 
   var rng = random.new(seed)
   traffic = Traffic.new(edit rng)
@@ -247,6 +247,14 @@ spec fn has_won_as_settled(before: Day, after: Day) -> Bool {
   }
 }
 
+// The count of those kept goes up by one as a regular gets their bag, and at no other time.
+spec fn has_counted_kept(before: Day, after: Day, seat: Seat?) -> Bool {
+  is_kept = seat is some(served)
+    and before.passengers.at(served) is some(:regular(_))
+    and after.till.tabs.has(served)
+  after.passengers.regulars_kept == before.passengers.regulars_kept + if is_kept { 1 } else { 0 }
+}
+
 pub fn Day.tick(edit self) {
   // Nothing in the book changes unless she's at that window, so a debt outlasts its bus's absence.
   claim every seat: Seat {
@@ -272,6 +280,9 @@ pub fn Day.tick(edit self) {
 
   // No regular is lost while a stop is left for them.
   claim has_kept_promises(old @passengers, @passengers)
+
+  // A regular is counted as kept once, on the day that their bag goes up.
+  claim has_counted_kept(old self, self, (old @seller).handing?.seat)
 
   // A customer is won over only as their exchange is finished, for that light and that window.
   claim has_won_only_at_finish(old self, self)
@@ -410,6 +421,7 @@ fn Day.continue_handoff(edit self, take handing: Handing) {
 
   claim has_won_only_at_finish(old self, self)
   claim has_won_as_settled(old self, self)
+  claim has_counted_kept(old self, self, handing.seat)
   claim identical(@passengers.expected, (old @passengers).expected)
   claim every seat: Seat {
     @passengers.at(seat) == (old @passengers).at(seat)

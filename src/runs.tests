@@ -50,17 +50,14 @@ fn held(today: Day) -> Int {
 }
 
 fn Run.watch_sales(edit self, before: Day, today: Day) {
+  @kept += @regulars.count(seat => today.till.tabs.has(seat) and not before.till.tabs.has(seat))
   for seat, tab in before.till.tabs {
     if not tab.is_paid and today.till.tabs.get(seat) != tab { @takings += 3 * tab.order.bags }
     if today.till.tabs.has(seat) { continue }
 
     some(:sold(order, _, is_won_over)) = today.news() else panic("there's no news of the sale")
     expect is_won_over == @began_in_time[seat]
-    if @regulars.has(seat) {
-      expect is_won_over
-      @kept += 1
-    }
-
+    if @regulars.has(seat) { expect is_won_over }
     if is_won_over {
       light_number = today.traffic.light_number
       @won_over.push(Customer { name: order.name, seat, light_number, last_bags: order.bags })
