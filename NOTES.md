@@ -71,12 +71,12 @@
   bus's first later stop today at which no other regular is due at that window. They keep their name,
   bags and ★, every rule for regulars applies at that stop, and they can be put off again. If no such
   stop is left, they're lost. A lost regular's name is free again.
-- A regular who's still in the book at dusk isn't counted as kept, on that day or the next, and has no
-  ★ in the morning. Finishing their exchange still wins them over.
+- A regular is counted as kept once, on the day that their bag goes up. Their heart waits until the
+  exchange is finished. One who's still in the book at dusk has no ★ in the morning.
 - At dusk, and only then, `t` starts the next day. Its number is one higher, and 0 follows the largest.
   Takings and hearts start at 0, and there's no new float. Nothing is saved when she quits.
 - From the second day on, the report begins with all that she held last night, including what she owed.
-  It adds the takings of all the days, and how many of last night's customers finished an exchange.
+  It adds the takings of all the days, and how many of last night's customers she kept.
 - At dusk, and only then, `b` has the kiosk count her pouch back to her, for free: first ₵34 as
   (1)×8 (2)×8 [5]×2, then as many [10] as the rest allows, then what's left in the fewest pieces. It
   always counts this way, even if she came with more coins, so a second press changes nothing.

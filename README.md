@@ -67,9 +67,10 @@ play away, so no rule about keeping money or debts holds across them.
     are tomorrow's regulars. Each calls once their bus has rolled in, at the same light and window, under
     the same name, and for one bag more, up to three, and isn't expected again. But if someone else holds
     that window, they're put off to that bus's first later stop with no regular due there. They miss
-    their call only if there's no such stop. It's only tested that every bus rolls in before the green,
-    that only someone in the book can hold a window, and that no customer whom you win over takes
-    another's place in tomorrow's list.
+    their call only if there's no such stop. The day's count of regulars kept goes up by one as each gets
+    their bag, and at no other time. It's only tested that every bus rolls in before the green, that only
+    someone in the book can hold a window, and that no customer whom you win over takes another's place
+    in tomorrow's list.
 11. The kiosk leaves you holding the same amount, and changes nothing but the pieces in the pouch. A
     pouch of ₵34 or more comes back as (1)×8 (2)×8 [5]×2, as many tens as the rest allows, and what's
     left in the fewest pieces. The exact pieces for less than ₵34 are only tested. A second visit changes
@@ -89,7 +90,7 @@ It's also proved that jogging to the next caller never picks a window that has a
 - That the report gives the day's whole number, which is tried at every length and with either sign.
 - That a handoff finishes and how long it takes, that a green ends, and how the buses creep.
 - Who calls and gives up, who will look for you tomorrow, and that coins run short.
-- What a regular holds up, that they wait for their bus to leave, their ★, and how many were kept.
+- What a regular holds up, that they wait for their bus to leave, and their ★.
 - The next day's number, that `r` goes back to the morning and undoes only tonight's kiosk, and
   that `n` starts afresh.
 - That nothing is cut off at 80 by 24, through a hundred days with or without buying coins, and with

@@ -57,9 +57,8 @@ pub data Visit { seat: Seat, light_number: Int }
 // A customer who will look for her, and the bags that they'll want.
 pub data Regular { name: Text, bags: Bags }
 
-// Only a passenger who's `indifferent` won't look for her tomorrow, once their exchange is
-// finished. A `regular` is one of today's.
-pub type Loyalty = indifferent | won_over | regular
+// Whether a passenger will look for her tomorrow, once their exchange is finished.
+pub type Loyalty = indifferent | won_over
 
 pub type Passenger =
   | calling(order: Order, waited: Int)
@@ -81,7 +80,7 @@ pub type Passengers {
   by_seat: Map<Seat, Passenger> = Map(),
   pub readonly expected: Map<Visit, Regular> = Map(),  // Today's regulars who are yet to roll in.
   pub readonly won_over: Map<Visit, Regular> = Map(),  // Tomorrow's regulars.
-  pub readonly regulars_kept: Size = 0,  // Today's regulars who have finished an exchange.
+  pub readonly regulars_kept: Size = 0,                // Today's regulars who have had their bag.
   next_name: Size,
 }
 
@@ -104,12 +103,6 @@ pub fn Passengers.next_morning(self, till: Till, edit rng: Rng) -> Passengers {
 
   var morning = Passengers { ..Passengers.new(edit rng), by_seat: @by_seat, expected: @won_over }
   morning.by_seat.retain((seat, _) => till.tabs.has(seat))
-
-  // The report didn't count a regular who's still in the book, so they aren't one of the new day's.
-  for _, edit passenger in morning.by_seat {
-    if passenger is :served(:regular) { passenger = :served(:won_over) }
-  }
-
   morning
 }
 
@@ -153,8 +146,9 @@ pub spec fn Passengers.has_heart_or_star(self, seat: Seat) -> Bool {
 }
 
 pub fn Passengers.serve(edit self, seat: Seat) {
+  if @at(seat) is some(:regular(_)) { @regulars_kept += 1 }
   loyalty: Loyalty = match @at(seat) {
-    some(:regular(_)) => :regular
+    some(:regular(_)) => :won_over
     some(:calling(_, waited)) if waited < prompt_ticks => :won_over
     else => :indifferent
   }
@@ -163,13 +157,10 @@ pub fn Passengers.serve(edit self, seat: Seat) {
 }
 
 // Whether this passenger will look for her tomorrow, once their exchange is finished.
-pub fn Passengers.is_won_over(self, seat: Seat) -> Bool {
-  @at(seat) is some(:served(:won_over | :regular))
-}
+pub fn Passengers.is_won_over(self, seat: Seat) -> Bool { @at(seat) is some(:served(:won_over)) }
 
 // Call this as an exchange is finished. A customer who's won over will be back for one bag more.
 pub fn Passengers.see_off(edit self, visit: Visit, order: Order) {
-  if @at(visit.seat) is some(:served(:regular)) { @regulars_kept += 1 }
   if @is_won_over(visit.seat) {
     @won_over[visit] = Regular { name: order.name, bags: min(order.bags + 1, most_bags) }
   }
