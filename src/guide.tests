@@ -47,3 +47,22 @@ test "the guide explains t and ★, and its last lines still fit on the screen" 
 }
 
 expect guide_text().contains("b At dusk, buy coins. The kiosk breaks your bills for free.")
+
+test "? at dusk opens the guide, where dusk's keys do nothing, and space or ? brings back the report" {
+  var game = Game.new(1)
+  game.skip_to_dusk()
+  report = game.screen()
+  game.press("?")
+  for key in ["b", "t", "r", "n", " "] {
+    expect game.lines().join(" ") == guide_text()
+    game.press(key)
+  }
+
+  expect game.screen() == report and game.pouch() == "(1)×4 (2)×5 [5]×2 [10]×1"
+  expect game.last_line() == "t tomorrow b buy coins n new game r retry ↑ ↓ scroll ? help q quit"
+
+  game.buy_coins()
+  with_coins = game.screen()
+  game.press("??")
+  expect game.screen() == with_coins and game.pouch() == "(1)×8 (2)×8 [5]×2"
+}
