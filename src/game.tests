@@ -1,7 +1,12 @@
 // The game on a terminal that isn't there, for the tests that read the screen.
 import extra/term_ui as ui
+import extra/tui { Event, Key, Mods }
 import ./app { App }
 import ./day { Call }
+import ./passengers { Passengers }
+import ./seller { Seller }
+import ./till { Till }
+import ./traffic { Traffic }
 import ./units { second }
 import ./view
 
@@ -131,4 +136,34 @@ pub fn Game.run_up_debts(edit self, until_light: Int) {
 
     today.tick()
   }
+}
+
+// Every key but Ctrl-C, whether or not the game has a use for it.
+pub fn all_keys() -> List<Event> {
+  var keys: List<Key> = [:enter, :tab, :backspace, :escape, :insert, :delete, :function(1)]
+  keys += [:up, :down, :left, :right, :home, :end, :page_up, :page_down]
+  for code in 32..127 { keys.push(:char(Char(u8(code)))) }
+  [Mods.plain, :alt, :ctrl]
+    .flat_map(mods => keys.map(key => Event.key(key, mods)))
+    .filter(event => event != :key(:char('c'), :ctrl))
+}
+
+pub fn Game.send(edit self, key: Event) {
+  @session.send_event(key)
+  _ = @screen()
+}
+
+pub fn Game.state(self) -> (Traffic, Passengers, Seller, Till) {
+  today = @app.day
+  (today.traffic, today.passengers, today.seller, today.till)
+}
+
+// Late on a first day, with a book that's long enough to scroll, and has been if it's shown.
+pub fn on_each_page() -> Game {
+  var game = Game.new()
+  game.run_up_debts(6)
+  if each(false, true) { game.skip_to_dusk() }
+  game.press(each("", "p", "?"))
+  game.press("\x1b[B")
+  game
 }

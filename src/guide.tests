@@ -1,5 +1,5 @@
 // Compares what the guide says with what happens in a day.
-import ./game { Game }
+import ./game { Game, all_keys, on_each_page }
 import ./routes { Route }
 
 // The guide as it's shown, with one space between its words.
@@ -65,4 +65,22 @@ test "? at dusk opens the guide, where dusk's keys do nothing, and space or ? br
   with_coins = game.screen()
   game.press("??")
   expect game.screen() == with_coins and game.pouch() == "(1)×8 (2)×8 [5]×2"
+}
+
+test "any page on which a key changes the day offers the guide, and she can come back from it" {
+  var game = on_each_page()
+  (state, keys) = (game.state(), game.last_line())
+  is_played_on = all_keys().any(key => {
+    var tried = copy game
+    tried.send(key)
+    tried.state() != state
+  })
+
+  expect keys.contains("? help") == is_played_on and keys.ends_with("q quit")
+  if is_played_on {
+    game.press("?")
+    expect game.lines().join(" ") == guide_text()
+    game.press(each(" ", "?"))
+    expect game.state() == state and game.last_line() == keys
+  }
 }

@@ -1,10 +1,6 @@
 // The keys that throw play away ask first.
-import extra/tui { Event, Key, Mods }
-import ./game { Game }
-import ./passengers { Passengers }
-import ./seller { Seller }
-import ./till { Till }
-import ./traffic { Traffic }
+import extra/tui { Event }
+import ./game { Game, all_keys, on_each_page }
 import ./units { second }
 
 const afresh = "Give up this run and start afresh? y yes any other key no"
@@ -68,22 +64,7 @@ test "q asks on every page, and after a no she's still on that page" {
   expect not game.session.has_quit() and game.lines() == page
 }
 
-// Every key but Ctrl-C, whether or not the game has a use for it.
-fn all_keys() -> List<Event> {
-  var keys: List<Key> = [:enter, :tab, :backspace, :escape, :insert, :delete, :function(1)]
-  keys += [:up, :down, :left, :right, :home, :end, :page_up, :page_down]
-  for code in 32..127 { keys.push(:char(Char(u8(code)))) }
-  [Mods.plain, :alt, :ctrl]
-    .flat_map(mods => keys.map(key => Event.key(key, mods)))
-    .filter(event => event != :key(:char('c'), :ctrl))
-}
-
 const yes = Event.key(:char('y'), :plain)
-
-fn Game.send(edit self, key: Event) {
-  @session.send_event(key)
-  _ = @screen()
-}
 
 fn Game.is_asking(edit self) -> Bool { @screen().contains("any other key no") }
 
@@ -92,21 +73,6 @@ fn Game.progress(self) -> (Int, Int, Int) {
   if @session.has_quit() { return (0, 0, 0) }
   traffic = @app.day.traffic
   (@app.days_played, traffic.light_number, if traffic.light is :red(left) { -left } else { 0 })
-}
-
-fn Game.state(self) -> (Traffic, Passengers, Seller, Till) {
-  today = @app.day
-  (today.traffic, today.passengers, today.seller, today.till)
-}
-
-// Late on a first day, with a book that's long enough to scroll, and has been if it's shown.
-fn on_each_page() -> Game {
-  var game = Game.new()
-  game.run_up_debts(6)
-  if each(false, true) { game.skip_to_dusk() }
-  game.press(each("", "p", "?"))
-  game.press("\x1b[B")
-  game
 }
 
 test "on any page, no single key throws play away" {
