@@ -84,6 +84,7 @@
   only that line.
 - `r` replays the day from its own morning, and leaves nothing of the try that she gave up. So it undoes
   tonight's visit to the kiosk, and not last night's. `n` and `--day` start afresh.
+- Leaving the guide at dusk brings back the report, with its book scrolled to the top.
 - Time stops in the guide, in a pause, while a question is asked, and while the terminal is too small.
 - A question takes the place of the line of keys. A capital `Y`, Ctrl-Z and Ctrl-L say no like any other
   key. While the terminal is too small to show a question, it can't be answered, and waits.

@@ -25,7 +25,7 @@ It needs a terminal of at least 80 by 24.
 | space | Make the next handoff. A sale that's marked ✗ is refused, since you can't change it. |
 | o | Start a marked sale anyway, and owe the change. |
 | p | Pause, and read the whole book of unfinished exchanges. |
-| ? | Show the guide. |
+| ? | Show the guide, by day or at dusk. |
 | b | At dusk, buy coins at the kiosk. |
 | t | At dusk, start the next day. |
 | r | At dusk, play this day again from its morning. |

@@ -14,7 +14,7 @@ test "the report gives the whole of a long day number, and all the rest" {
       + "Pouch (1)×4 (2)×5 [5]×2 [10]×1 [20]×0 [50]×0 "
       + "Tomorrow 0 customers will look for you "
       + "Unfinished None. Everyone is square. "
-      + "t tomorrow b buy coins n new game r this day again ↑ ↓ scroll q quit"
+      + "t tomorrow b buy coins n new game r retry ↑ ↓ scroll ? help q quit"
 }
 
 // The screen's rows with the day's label taken out, which has to be there whole and by itself.

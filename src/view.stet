@@ -111,9 +111,10 @@ fn roadside(edit app: App) {
 // Space does nothing here, since the player may still be pressing it as the day ends.
 fn dusk(edit app: App) {
   report.show(app)
-  footer(edit app, "t tomorrow   b buy coins   n new game   r this day again   ↑ ↓ scroll")
+  footer(edit app, "t tomorrow   b buy coins   n new game   r retry   ↑ ↓ scroll   ? help")
   if ui.is_pressed(:char('t')) { app.start_tomorrow() }
   if ui.is_pressed(:char('b')) { app.day.buy_coins() }
   if ui.is_pressed(:char('n')) { app.question = :new_game }
   if ui.is_pressed(:char('r')) { app.question = :replay_day }
+  if ui.is_pressed(:char('?')) { app.page = :guide }
 }

@@ -216,7 +216,7 @@ test "the day ends with the takings, tomorrow's customers and what's unfinished"
     "Unfinished  2 exchanges: you owe ₵4, and are owed ₵3",
     "You owe Kojo ₵4 · Kaneshie bus, back tomorrow · ₵4 set aside",
     "Korkor owes you ₵3 · Achimota bus, back tomorrow · ₵2 set aside",
-    "t tomorrow   b buy coins   n new game   r this day again   ↑ ↓ scroll   q quit",
+    "t tomorrow   b buy coins   n new game   r retry   ↑ ↓ scroll   ? help   q quit",
   ]
 }
 
