@@ -1,12 +1,7 @@
 # Notes
 
 ## Open questions about the spec
-- **Should change that's set aside go to the kiosk?** The ticket sends "all the money that I hold" and
-  counts it back into the pouch. Another sale could then spend a passenger's change, which breaks
-  rule 2. So that change stays aside, and only the pouch is counted.
-- **What should the kiosk do with less than ₵34?** A pouch can be that short while change is set aside
-  for an unpaid bag. It counts out the small money as far as it can, ones first, then twos, then fives,
-  and what's left in the fewest pieces. So ₵32 is (1)×9 (2)×9 [5]×1.
+None.
 
 ## Rules that must always hold
 1. My change is exact, comes from pieces that are really in the pouch, and uses as few as it can,
@@ -80,6 +75,9 @@
 - At dusk, and only then, `b` has the kiosk count her pouch back to her, for free: first ₵34 as
   (1)×8 (2)×8 [5]×2, then as many [10] as the rest allows, then what's left in the fewest pieces. It
   always counts this way, even if she came with more coins, so a second press changes nothing.
+- A pouch under ₵34 gets small money as far as it goes, ones first, then twos, then fives, and what's left
+  in the fewest pieces. So ₵32 is (1)×9 (2)×9 [5]×1. Change that's set aside doesn't go to the kiosk, even
+  if that leaves the pouch empty.
 - The report shows the pouch as it's shown by day, and `t` starts tomorrow with that pouch. `b` changes
   only that line.
 - `r` replays the day from its own morning, and leaves nothing of the try that she gave up. So it undoes
