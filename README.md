@@ -83,13 +83,14 @@ play away, so no rule about keeping money or debts holds across them.
 It's also proved that jogging to the next caller never picks a window that has already crossed the line.
 
 ## What's only tested
-- The keys, and that a press counts only for the caller it was meant for.
+- The keys, and that a press counts only for the caller it was meant for. Every key is tried on every
+  page, and as the answer to every question.
 - What's drawn. Through whole days, the marks are compared with a separate search for change, and the
   pouch, the takings, the book and the report with the till. The advice about missing change and the
   counts of callers off the screen are checked too. Colors and scenery aren't checked.
 - That the report gives the day's whole number, which is tried at every length and with either sign.
 - That a handoff finishes and how long it takes, that a green ends, and how the buses creep.
-- Who calls and gives up, who will look for you tomorrow, and that coins run short.
+- Who calls and gives up, that a heart lasts eight seconds, and that coins run short.
 - What a regular holds up, that they wait for their bus to leave, and their ★.
 - The next day's number, that `r` goes back to the morning and undoes only tonight's kiosk, and
   that `n` starts afresh.
