@@ -75,9 +75,8 @@ play away, so no rule about keeping money or debts holds across them.
     pouch of ₵34 or more comes back as (1)×8 (2)×8 [5]×2, as many tens as the rest allows, and what's
     left in the fewest pieces. The exact pieces for less than ₵34 are only tested. A second visit changes
     nothing. Straight after a visit, the pouch can make any one amount of change, up to its own worth.
-12. That the kiosk makes no difference if you never press `b` is only tested.
-13. That you're asked before play is thrown away, and that saying no changes nothing, are only tested.
-14. A finished exchange wins its customer just if they had a heart or a ★ as you began to pass up their
+12. That you're asked before play is thrown away, and that saying no changes nothing, are only tested.
+13. A finished exchange wins its customer just if they had a heart or a ★ as you began to pass up their
     bag. How long you then take over the bill or the change makes no difference, even overnight.
 
 It's also proved that jogging to the next caller never picks a window that has already crossed the line.
