@@ -121,6 +121,19 @@ pub fn Game.lights_with(edit self, is_wanted: fn(Call) -> Bool) -> List<Int> {
   lights
 }
 
+// Lets the rest of the day pass, and returns the lights at which a ★ was anywhere on the road.
+pub fn Game.lights_with_a_star(edit self) -> List<Int> {
+  var lights = List<Int>()
+  @session.resize((260, 24))
+  while not @app.day.is_over() {
+    if @screen().contains("★") { lights.push_unique(@app.day.traffic.light_number) }
+    for _ in 0..second { @app.day.tick() }
+  }
+
+  @session.resize((80, 24))
+  lights
+}
+
 // Takes every bill that she can get to, and gives nobody their change.
 pub fn Game.run_up_debts(edit self, until_light: Int) {
   edit today = @app.day

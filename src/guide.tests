@@ -1,5 +1,6 @@
 // Compares what the guide says with what happens in a day.
 import ./game { Game, all_keys, on_each_page }
+import ./players { offer_bags }
 import ./routes { Route }
 
 // The guide as it's shown, with one space between its words.
@@ -65,6 +66,21 @@ test "? at dusk opens the guide, where dusk's keys do nothing, and space or ? br
   with_coins = game.screen()
   game.press("??")
   expect game.screen() == with_coins and game.pouch() == "(1)×8 (2)×8 [5]×2"
+}
+
+test "the guide brings a scrolled report back with its book at the top" {
+  var game = Game.new(1)
+  while not game.app.day.is_over() {
+    offer_bags(edit game.app.day)
+    game.app.day.tick()
+  }
+
+  top = game.screen()
+  game.press("\x1b[B".repeat(3))
+  expect game.screen() != top
+  game.press("?")
+  game.press(" ")
+  expect game.screen() == top
 }
 
 test "any page on which a key changes the day offers the guide, and she can come back from it" {

@@ -1,6 +1,7 @@
 // Among the callers and the people in the book, one name means one passenger.
 import ./day { Call, Day }
 import ./game { Game }
+import ./players { offer_bags }
 import ./routes { Seat }
 
 // Passes a bag to the day's first caller, and leaves the bill.
@@ -48,17 +49,6 @@ test "the only Musah who calls is the one in the book, whenever his bus is back"
   }
 
   expect lights_called_at == Set.of([1, 3, 5])
-}
-
-// Moves her on toward passing up another bag, marked or not. She never takes a bill.
-fn offer_bags(edit today: Day) {
-  if today.seller.handing is not none { return }
-  if today.chosen_call() is some(call) and call.handoff == :bag {
-    if today.seller.requests.is_empty() { today.ask(:even_if_marked) }
-  } else if today.answerable_calls().first_where(call => call.handoff == :bag) is some(next) {
-    from = today.chosen_call()?.position else today.seller.position
-    today.head(if next.position > from { :forward } else { :back })
-  }
 }
 
 fn names_by_seat(today: Day) -> Map<Seat, Text> {

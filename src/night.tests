@@ -129,3 +129,18 @@ test "n starts afresh" {
   var fresh = Game.new(game.app.day_number)
   expect game.screens_of_a_try() == fresh.screens_of_a_try()
 }
+
+test "a run that begins on day 2 starts afresh, and counts its days from there" {
+  var game = Game.new(2)
+  expect game.lines().has(float) and game.lines().has("Book Nothing is owed.")
+  expect game.lights_with_a_star().is_empty()
+  first = game.lines()
+  expect first[0].ends_with(" Day 2") and first.has("You began with ₵34, and now hold ₵34.")
+  expect not first.any(line => line.contains("Kept") or line.contains(" over "))
+
+  game.press("t")
+  game.skip_to_dusk()
+  next = game.lines()
+  expect next[0].ends_with(" Day 3")
+  expect next.has("₵0 over 2 days") and next.has("Kept 0 of 0 regulars")
+}

@@ -29,3 +29,14 @@ pub fn Player.press(self, edit today: Day) {
   if wanted.position == from { return today.ask(:usual) }
   today.head(if wanted.position > from { :forward } else { :back })
 }
+
+// Moves her on toward passing up another bag, marked or not. She never takes a bill.
+pub fn offer_bags(edit today: Day) {
+  if today.seller.handing is not none { return }
+  if today.chosen_call() is some(call) and call.handoff == :bag {
+    if today.seller.requests.is_empty() { today.ask(:even_if_marked) }
+  } else if today.answerable_calls().first_where(call => call.handoff == :bag) is some(next) {
+    from = today.chosen_call()?.position else today.seller.position
+    today.head(if next.position > from { :forward } else { :back })
+  }
+}

@@ -53,6 +53,20 @@ test "time stops while q asks, and the space that says no makes no handoff" {
   expect game.screen().contains("Sale   Bright wants") and game.app.day.till.tabs.is_empty()
 }
 
+test "a pasted y is no answer, and a capital Y says no" {
+  var game = Game.new(1)
+  game.wait(2 * second)
+  game.press("q")
+  game.send(:paste("y"))
+  game.wait(2 * second)
+  expect game.last_line() == quit and game.screen().contains("RED 38s")
+
+  game.press("Y")
+  game.wait(second)
+  expect game.last_line().ends_with("q quit") and game.screen().contains("RED 37s")
+  expect not game.session.has_quit()
+}
+
 test "q asks on every page, and after a no she's still on that page" {
   var game = Game.with_bright(2)
   game.press(each("", "p", "?"))

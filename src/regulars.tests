@@ -28,19 +28,6 @@ fn Game.sign_over(edit self, seat: Seat) -> Text {
   Text(row[window - 3..window + 4].map(character => "{character}").join("").trim())
 }
 
-// Lets the rest of the day pass, and returns the lights at which a ★ was anywhere on the road.
-fn Game.lights_with_a_star(edit self) -> List<Int> {
-  var lights = List<Int>()
-  @session.resize((260, 24))
-  while not @app.day.is_over() {
-    if @screen().contains("★") { lights.push_unique(@app.day.traffic.light_number) }
-    for _ in 0..second { @app.day.tick() }
-  }
-
-  @session.resize((80, 24))
-  lights
-}
-
 test "a regular calls with a ★ from when their bus has rolled in until it has left" {
   var game = expecting_bright()
   seat = brights_seat()

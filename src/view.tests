@@ -81,6 +81,39 @@ test "the screen follows a sale through its handoffs" {
   expect game.screen().contains("♥ 1   Takings ₵{order.cost()}")
 }
 
+test "exact money needs no change, and the sale ends after two handoffs" {
+  var game = Game.new(1)
+  game.wait_for_red(25)
+  ama = game.go_to(call => call.order.name == "Ama")
+  expect ama.seat.route == :madina
+  expect game.lines().has("Sale Ama wants 2 bags for ₵6, and holds up [5](1).")
+  expect game.lines().has("bag ····· bill ····· no change needed")
+
+  _ = game.serve(2, call => call.seat == ama.seat)
+  expect game.lines().has("Ama paid exactly, and will look for you tomorrow. ♥")
+  expect game.lines()[0].ends_with("Takings ₵6") and game.pouch() == "(1)×5 (2)×5 [5]×3 [10]×1"
+}
+
+test "change can be handed over early in the green, but not once the bus has got going" {
+  var game = Game.with_bright(2)
+  while game.app.day.traffic.light is :red(_) { game.wait(1) }
+  expect game.lines()[0].contains("GREEN! They're pulling away.")
+
+  (ticks, news, entry) = each(
+    (2 * second, "Bright has ₵2 in change, and will look for you tomorrow. ♥", "Nothing is owed."),
+    (
+      7 * second / 2,
+      "Too late! The bus got away before the change.",
+      "You owe Bright ₵2 · Lapaz bus, back at light 3 · ₵2 set aside",
+    ),
+  )
+
+  game.wait(ticks)
+  game.press(" ")
+  game.skip_to_light(2)
+  expect game.lines().has(news) and game.lines().has("Book {entry}")
+}
+
 test "space doesn't start a marked sale, however often it's pressed" {
   var game = Game.new(day_of_a_fifty)
   order = game.go_to_marked_caller().order
@@ -256,6 +289,34 @@ test "no time passes while the game is paused, or the guide is up" {
   expect game.screen().contains("RED 40s")
   game.wait(second)
   expect game.screen().contains("RED 39s")
+}
+
+test "a pause counts the unfinished exchanges, and lists them" {
+  var game = Game.new(1)
+  expect game.lines().has("Sale Use ← and → to jog to someone who's calling.")
+  game.press("p")
+  keys = "space carry on ↑ ↓ scroll q quit"
+  expect game.lines()[1..] == ["Paused. The book has 0 unfinished exchanges.", keys]
+
+  game.press(" ")
+  _ = game.serve(1, _ => true)
+  game.press("p")
+  expect game.lines()[1..] == [
+    "Paused. The book has 1 unfinished exchange.",
+    "Bright owes you ₵3 · Lapaz bus, here now · ₵2 set aside",
+    keys,
+  ]
+}
+
+test "a terminal that's too small hides a pause, and space doesn't end it" {
+  var game = Game.with_bright(1)
+  game.press("p")
+  (pause, state) = (game.screen(), game.state())
+  game.session.resize((79, 24))
+  expect game.lines() == ["The game waits until the terminal is 80 by 24. Press q to quit."]
+  game.press(" ")
+  game.session.resize((80, 24))
+  expect game.screen() == pause and game.state() == state
 }
 
 test "the game waits for a terminal that's too small" {
