@@ -1,8 +1,9 @@
 // The state of the game. This module knows nothing about the terminal.
 import ./day { Day }
 
-// Time passes only while she's `selling`, with no question to answer.
-pub type Page = opening_guide | guide | selling | paused
+// `today` is the roadside until dusk, and then the report. Time passes only at the roadside, with
+// no question to answer.
+pub type Page = opening_guide | guide | today | paused
 
 // The ways to throw play away, and what's asked before each.
 pub table Question | wording: Str {

@@ -26,14 +26,14 @@ fn describe(seat: Seat, tab: Tab, traffic: Traffic) -> Text {
     "{tab.order.name} owes you {cedis(tab.order.cost())}"
   }
 
-  kept = tab.set_aside.value()
-  set_aside = if kept > 0 { " · {cedis(kept)} set aside" } else { "" }
-  "{balance} · {seat.route.sign} bus, {whereabouts(seat.route, traffic)}{set_aside}"
+  set_aside = tab.set_aside.value()
+  note = if set_aside > 0 { " · {cedis(set_aside)} set aside" } else { "" }
+  "{balance} · {seat.route.sign} bus, {whereabouts(seat.route, traffic)}{note}"
 }
 
 fn whereabouts(route: Route, traffic: Traffic) -> Text {
   if traffic.bus(route) is not none { return "here now" }
-  light_number = traffic.next_visit(route) else return "back tomorrow"
+  light_number = traffic.next_light_for(route) else return "back tomorrow"
   "back at light {light_number}"
 }
 

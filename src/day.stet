@@ -3,7 +3,7 @@ import random { Rng }
 import ./cash { Cash }
 import ./kiosk
 import ./passengers {
-  Passengers, Place, Visit, has_distinct_names, has_kept_promises, has_met_regulars, name_at,
+  Passengers, Place, Visit, has_distinct_names, is_no_regular_dropped, has_met_regulars, name_at,
   name_in,
 }
 import ./routes { Seat }
@@ -12,7 +12,8 @@ import ./till { Handoff, Order, Till, bag_price, has_same_other_tabs, is_one_han
 import ./traffic { Traffic, is_next_tick, stop_line }
 import ./units { cell, second }
 
-const morning_pouch = Cash { counts: [4, 5, 2, 1, 0, 0] }
+// The pouch that she begins her first day with.
+const float = Cash { counts: [4, 5, 2, 1, 0, 0] }
 
 // The latest thing that the player should be told.
 pub type News =
@@ -54,7 +55,7 @@ pub fn Day.new(seed: Int) -> Day {
   var rng = random.new(seed)
   traffic = Traffic.new(edit rng)
   passengers = Passengers.new(edit rng)
-  Day { rng, traffic, passengers, till: Till.new(morning_pouch) }
+  Day { rng, traffic, passengers, till: Till.new(float) }
 }
 
 pub fn Day.is_over(self) -> Bool { @traffic.light is :dusk }
@@ -93,7 +94,7 @@ pub fn Day.next_morning(self, seed: Int) -> Day {
   claim result.till.float == @till.float
   claim result.till.earlier_takings == @till.earlier_takings + @till.takings
   claim every seat, _ in @till.tabs {
-    result.passengers.is_won_over(seat) == @passengers.is_won_over(seat)
+    result.passengers.was_served_in_time(seat) == @passengers.was_served_in_time(seat)
   }
 
   // The morning's regulars are just those whom the report counted.
@@ -194,9 +195,9 @@ pub fn Day.head(edit self, direction: Direction) {
   }
 }
 
-// Asks for the next handoff with the caller that she has chosen, or else one who's within reach. If
+// Queues the next handoff with the caller that she has chosen, or else one who's within reach. If
 // she's still jogging or has her hands full, she begins it as soon as she can.
-pub fn Day.ask(edit self, request: Request) {
+pub fn Day.request_handoff(edit self, request: Request) {
   claim identical(@till, old @till) and @seller.handing == (old @seller).handing
   claim @seller.requests.items() == (old @seller).requests.items() + [request]
     or (old self).chosen_call() is none and @seller.requests == (old @seller).requests
@@ -239,7 +240,7 @@ spec fn has_won_only_at_finish(before: Day, after: Day) -> Bool {
 spec fn has_won_as_settled(before: Day, after: Day) -> Bool {
   every seat, tab in before.till.tabs {
     visit = Visit { seat, light_number: after.traffic.light_number }
-    if before.passengers.is_won_over(seat) and not after.till.tabs.has(seat) {
+    if before.passengers.was_served_in_time(seat) and not after.till.tabs.has(seat) {
       after.passengers.won_over.get(visit)?.name == tab.order.name
     } else {
       after.passengers.won_over.get(visit) == before.passengers.won_over.get(visit)
@@ -279,7 +280,7 @@ pub fn Day.tick(edit self) {
   claim has_met_regulars(old @passengers, @passengers, @traffic)
 
   // No regular is lost while a stop is left for them.
-  claim has_kept_promises(old @passengers, @passengers)
+  claim is_no_regular_dropped(old @passengers, @passengers)
 
   // A regular is counted as kept once, on the day that their bag goes up.
   claim has_counted_kept(old self, self, (old @seller).handing?.seat)
@@ -290,7 +291,7 @@ pub fn Day.tick(edit self) {
   // Whether they will be is settled as their bag goes up, by their heart or their ★.
   claim every seat: Seat {
     if @till.tabs.has(seat) and not (old @till).tabs.has(seat) {
-      @passengers.is_won_over(seat) == (old @passengers).has_heart_or_star(seat)
+      @passengers.was_served_in_time(seat) == (old @passengers).has_heart_or_star(seat)
     }
   }
 
@@ -303,7 +304,7 @@ pub fn Day.tick(edit self) {
 
   // Once they're in the book, no delay wins or loses them.
   claim every seat, _ in (old @till).tabs {
-    @passengers.is_won_over(seat) == (old @passengers).is_won_over(seat)
+    @passengers.was_served_in_time(seat) == (old @passengers).was_served_in_time(seat)
   }
 
   claim has_won_as_settled(old self, self)
@@ -416,7 +417,8 @@ fn Day.continue_handoff(edit self, take handing: Handing) {
   }
 
   claim if @till.tabs.has(handing.seat) and not (old @till).tabs.has(handing.seat) {
-    @passengers.is_won_over(handing.seat) == (old @passengers).has_heart_or_star(handing.seat)
+    @passengers.was_served_in_time(handing.seat)
+      == (old @passengers).has_heart_or_star(handing.seat)
   }
 
   claim has_won_only_at_finish(old self, self)
@@ -493,7 +495,7 @@ fn Day.finish_handoff(edit self, call: Call) {
 fn Day.finish_sale(edit self, call: Call, change: Cash) {
   proved require every place: Place { name_in(@passengers, @till, place) != call.order.name }
 
-  @latest_news = :sold(call.order, change, @passengers.is_won_over(call.seat))
+  @latest_news = :sold(call.order, change, @passengers.was_served_in_time(call.seat))
   @passengers.see_off(Visit { seat: call.seat, light_number: @traffic.light_number }, call.order)
   prove every place: Place {
     if place != :won_over(Visit { seat: call.seat, light_number: @traffic.light_number }) {

@@ -55,7 +55,7 @@ fn Day.go_to(edit self, is_wanted: fn(Call) -> Bool) -> Call {
 
 // Does one handoff, and returns the ticks that it took.
 fn Day.hand_over(edit self, request: Request = :usual) -> Int {
-  @ask(request)
+  @request_handoff(request)
   @tick()
   var ticks = 0
   while @seller.handing is not none {
@@ -91,7 +91,7 @@ test "each press is one handoff, however early it comes" {
   (presses, next) = each((1, some(Handoff.bill)), (2, some(Handoff.change)), (3, none), (50, none))
   var day = Day.new(1)
   call = day.go_to(call => call.order.change_due() == 2)
-  for _ in 0..presses { day.ask(:usual) }
+  for _ in 0..presses { day.request_handoff(:usual) }
   day.wait(10 * second)
   expect day.call_at(call.seat)?.handoff == next
     and day.till.tabs.keys().all(seat => seat == call.seat)
@@ -100,7 +100,7 @@ test "each press is one handoff, however early it comes" {
 test "when she's sent away, she finishes the handoff in her hands and no more" {
   var day = Day.new(1)
   call = day.go_to(call => call.order.change_due() == 2)
-  for _ in 0..3 { day.ask(:usual) }
+  for _ in 0..3 { day.request_handoff(:usual) }
   day.tick()
   day.seller.take_stride(:back)
   day.wait(5 * second)
@@ -135,8 +135,8 @@ test "with nobody chosen, space serves a caller who's within reach" {
 test "a refusal drops the presses behind it, so a hasty o doesn't start the sale" {
   var day = Day { ..Day.new(1), till: Till.new(Cash {}) }
   _ = day.go_to(call => call.order.change_due() > 0)
-  day.ask(:usual)
-  day.ask(:even_if_marked)
+  day.request_handoff(:usual)
+  day.request_handoff(:even_if_marked)
   day.wait(3 * second)
   expect day.till.tabs.is_empty()
 }
@@ -196,7 +196,7 @@ test "a debt that's left at one of the first four lights can be paid two lights 
   left_at = each(1..=4)
   var (day, seat) = debt_left_at(left_at)
   tab = day.till.tabs[seat]
-  expect day.traffic.next_visit(seat.route) == left_at + 2
+  expect day.traffic.next_light_for(seat.route) == left_at + 2
   expect day.go_to(call => call.seat == seat).order == tab.order
   expect day.traffic.light_number == left_at + 2 and day.till.tabs[seat] == tab
   _ = day.hand_over()
@@ -207,7 +207,7 @@ test "a debt that's left at light 5 or 6 is still in the book at dusk" {
   var (day, seat) = debt_left_at(each(5, 6))
   tab = day.till.tabs[seat]
   while not day.is_over() {
-    expect day.call_at(seat) is none and day.traffic.next_visit(seat.route) is none
+    expect day.call_at(seat) is none and day.traffic.next_light_for(seat.route) is none
     day.tick()
   }
 

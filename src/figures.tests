@@ -19,15 +19,15 @@ fn expected_entry(today: Day, seat: Seat, tab: Tab) -> Text {
 
   whereabouts = if today.traffic.buses.any(bus => bus.route == seat.route) {
     "here now"
-  } else if today.traffic.next_visit(seat.route) is some(light_number) {
+  } else if today.traffic.next_light_for(seat.route) is some(light_number) {
     "back at light {light_number}"
   } else {
     "back tomorrow"
   }
 
-  kept = tab.set_aside.value()
-  set_aside = if kept > 0 { " · ₵{kept} set aside" } else { "" }
-  "{balance} · {seat.route.sign} bus, {whereabouts}{set_aside}"
+  set_aside = tab.set_aside.value()
+  note = if set_aside > 0 { " · ₵{set_aside} set aside" } else { "" }
+  "{balance} · {seat.route.sign} bus, {whereabouts}{note}"
 }
 
 fn expected_book(today: Day) -> List<Text> {

@@ -27,8 +27,8 @@ test "with random keys, a first day has the same calls and takings, whatever the
       match rng.below(60) {
         0 => today.head(:back)
         1 => today.head(:forward)
-        2..=9 => today.ask(:usual)
-        10 => today.ask(:even_if_marked)
+        2..=9 => today.request_handoff(:usual)
+        10 => today.request_handoff(:even_if_marked)
         else => {}
       }
 

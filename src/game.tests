@@ -13,7 +13,7 @@ import ./view
 pub data Game { app: App, session: ui.Session }
 
 pub fn Game.new(day_number: Int = 1) -> Game {
-  var game = Game { app: App.new(day_number, :selling), session: ui.Session.new((80, 24)) }
+  var game = Game { app: App.new(day_number, :today), session: ui.Session.new((80, 24)) }
   _ = game.screen()
   game
 }
@@ -141,7 +141,7 @@ pub fn Game.run_up_debts(edit self, until_light: Int) {
     from = today.chosen_call()?.position else today.seller.position
     if today.chosen_call() is some(call) and call.handoff != :change {
       if today.seller.handing is none and today.seller.requests.is_empty() {
-        today.ask(:even_if_marked)
+        today.request_handoff(:even_if_marked)
       }
     } else if today.calls().first_where(call => call.handoff != :change) is some(next) {
       today.head(if next.position > from { :forward } else { :back })

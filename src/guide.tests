@@ -19,7 +19,7 @@ test "the guide says that a customer is won by a sale, and not by standing at th
   expect today.chosen_call()?.position == today.seller.position
 
   for _ in 0..second { today.tick() }
-  for _ in 0..3 { today.ask(:usual) }
+  for _ in 0..3 { today.request_handoff(:usual) }
   for _ in 0..5 * second { today.tick() }
   expect today.till.takings > 0 and today.till.tabs.is_empty() and today.hearts() == 0
   expect guide_text().contains("♥ Start while this shows, and finish")

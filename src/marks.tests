@@ -116,7 +116,7 @@ fn check_advice(screen: Str, today: Day) -> Handoff? {
 
   // This is who would get the next press.
   var pressed = copy today
-  pressed.ask(:even_if_marked)
+  pressed.request_handoff(:even_if_marked)
   call = pressed.chosen_call() else panic("nobody would get the press, but it says: {advice}")
 
   expect advice.trim().starts_with("No change for {call.order.name}")

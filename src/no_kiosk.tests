@@ -11,8 +11,8 @@ test "if she never presses b, days of random keys have the same calls, pouch and
       match rng.below(60) {
         0 => today.head(:back)
         1 => today.head(:forward)
-        2..=9 => today.ask(:usual)
-        10 => today.ask(:even_if_marked)
+        2..=9 => today.request_handoff(:usual)
+        10 => today.request_handoff(:even_if_marked)
         else => {}
       }
 

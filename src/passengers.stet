@@ -8,7 +8,7 @@ import ./units { second }
 
 pub const patience = 16 * second
 
-// A passenger who waits less than this is won over.
+// A stranger's heart shows until they've waited this long.
 pub const prompt_ticks = patience / 2
 
 // How long a quiet window takes to call, on average.
@@ -57,8 +57,9 @@ pub data Visit { seat: Seat, light_number: Int }
 // A customer who will look for her, and the bags that they'll want.
 pub data Regular { name: Text, bags: Bags }
 
-// Whether a passenger will look for her tomorrow, once their exchange is finished.
-pub type Loyalty = indifferent | won_over
+// A bag is `in_time` if it started up while a heart or a ★ showed. Its buyer is won over only once
+// the exchange is finished, which may be never.
+pub type Timing = late | in_time
 
 pub type Passenger =
   | calling(order: Order, waited: Int)
@@ -66,7 +67,7 @@ pub type Passenger =
   // A regular who's calling. They wait until their bus leaves.
   | regular(Order)
   // They have their chips, though the till may still have a tab for them.
-  | served(Loyalty)
+  | served(Timing)
 
 // What they're calling for, if they have yet to get their chips.
 fn Passenger.order(self) -> Order? {
@@ -97,7 +98,8 @@ pub fn Passengers.next_morning(self, till: Till, edit rng: Rng) -> Passengers {
 
   claim every seat: Seat {
     if till.tabs.has(seat) and @at(seat) is some(:served(_)) {
-      result.at(seat) is some(:served(_)) and result.is_won_over(seat) == @is_won_over(seat)
+      result.at(seat) is some(:served(_))
+        and result.was_served_in_time(seat) == @was_served_in_time(seat)
     }
   }
 
@@ -147,21 +149,22 @@ pub spec fn Passengers.has_heart_or_star(self, seat: Seat) -> Bool {
 
 pub fn Passengers.serve(edit self, seat: Seat) {
   if @at(seat) is some(:regular(_)) { @regulars_kept += 1 }
-  loyalty: Loyalty = match @at(seat) {
-    some(:regular(_)) => :won_over
-    some(:calling(_, waited)) if waited < prompt_ticks => :won_over
-    else => :indifferent
+  timing: Timing = match @at(seat) {
+    some(:regular(_)) => :in_time
+    some(:calling(_, waited)) if waited < prompt_ticks => :in_time
+    else => :late
   }
 
-  @by_seat[seat] = :served(loyalty)
+  @by_seat[seat] = :served(timing)
 }
 
-// Whether this passenger will look for her tomorrow, once their exchange is finished.
-pub fn Passengers.is_won_over(self, seat: Seat) -> Bool { @at(seat) is some(:served(:won_over)) }
+pub fn Passengers.was_served_in_time(self, seat: Seat) -> Bool {
+  @at(seat) is some(:served(:in_time))
+}
 
 // Call this as an exchange is finished. A customer who's won over will be back for one bag more.
 pub fn Passengers.see_off(edit self, visit: Visit, order: Order) {
-  if @is_won_over(visit.seat) {
+  if @was_served_in_time(visit.seat) {
     @won_over[visit] = Regular { name: order.name, bags: min(order.bags + 1, most_bags) }
   }
 }
@@ -173,7 +176,7 @@ spec fn is_due(visit: Visit, traffic: Traffic) -> Bool {
 }
 
 // Whether this is its bus's first stop after that light with no regular due at its window.
-spec fn Passengers.is_first_free_stop(self, visit: Visit, after_light: Int) -> Bool {
+spec fn Passengers.is_first_free_visit(self, visit: Visit, after_light: Int) -> Bool {
   seat = visit.seat
   after_light < visit.light_number <= 6
     and seat.route.stops_at(visit.light_number)
@@ -188,7 +191,7 @@ spec fn Passengers.is_first_free_stop(self, visit: Visit, after_light: Int) -> B
 spec fn Passengers.expected_after_stop(self, visit: Visit, light_number: Int) -> Regular? {
   if visit.light_number == light_number {
     none
-  } else if @at(visit.seat) is not none and @is_first_free_stop(visit, light_number) {
+  } else if @at(visit.seat) is not none and @is_first_free_visit(visit, light_number) {
     @expected.get(Visit { ..visit, light_number })
   } else {
     @expected.get(visit)
@@ -197,7 +200,7 @@ spec fn Passengers.expected_after_stop(self, visit: Visit, light_number: Int) ->
 
 // A regular who's due either calls, or is still expected at a later stop, unless their window is
 // held and each of those stops was already another regular's.
-pub spec fn has_kept_promises(before: Passengers, after: Passengers) -> Bool {
+pub spec fn is_no_regular_dropped(before: Passengers, after: Passengers) -> Bool {
   every visit, regular in before.expected {
     seat = visit.seat
     after.expected.get(visit) == regular
@@ -262,7 +265,7 @@ pub fn Passengers.tick(edit self, traffic: Traffic, till: Till, attending: Seat?
   }
 
   claim has_met_regulars(old self, self, traffic)
-  claim has_kept_promises(old self, self)
+  claim is_no_regular_dropped(old self, self)
   claim identical(@won_over, old @won_over)
 
   @pass_time(traffic, till, attending)
@@ -343,7 +346,7 @@ fn Passengers.invite_call(edit self, visit: Visit, till: Till, edit rng: Rng) {
 
   expected = @expected.swap_remove(visit)
   if @by_seat.has(visit.seat) {
-    if expected is some(regular) and @next_free_stop(visit) is some(later) {
+    if expected is some(regular) and @next_free_visit(visit) is some(later) {
       @expected[later] = regular
 
       // Their name moves with them to that stop.
@@ -379,10 +382,10 @@ fn Passengers.invite_call(edit self, visit: Visit, till: Till, edit rng: Rng) {
 }
 
 // The bus's first later stop today at which no regular is due at this window.
-fn Passengers.next_free_stop(self, visit: Visit) -> Visit? {
+fn Passengers.next_free_visit(self, visit: Visit) -> Visit? {
   claim every later: Visit {
     (result == later)
-      == (later.seat == visit.seat and @is_first_free_stop(later, visit.light_number))
+      == (later.seat == visit.seat and @is_first_free_visit(later, visit.light_number))
   }
 
   for light_number in visit.light_number + 1..lights_in_a_day + 1 {

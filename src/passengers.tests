@@ -52,8 +52,8 @@ test "a name is skipped for just as long as its owner is calling or in the book"
   seat = seats[0]
   (passenger, has_tab, is_skipped) = each(
     (Passenger.calling(order_of("Ama"), 0), false, true),
-    (Passenger.served(:indifferent), true, true),
-    (Passenger.served(:indifferent), false, false),
+    (Passenger.served(:late), true, true),
+    (Passenger.served(:late), false, false),
     (Passenger.given_up, false, false),
   )
 
@@ -74,12 +74,12 @@ test "a name is found when every other seat is in the book, under the names that
 }
 
 test "the name of someone who's won over is skipped, and any other customer's is free again" {
-  loyalty = each(Loyalty.all)
-  by_seat = Map.of_pairs([(visits[0].seat, Passenger.served(loyalty))])
+  timing = each(Timing.all)
+  by_seat = Map.of_pairs([(visits[0].seat, Passenger.served(timing))])
   var passengers = Passengers { by_seat, next_name: 0 }
   passengers.see_off(visits[0], order_of("Ama"))
   expect passengers.next_free_name(Till.new(Cash {}))
-    == if loyalty == :indifferent { "Ama" } else { "Kofi" }
+    == if timing == :late { "Ama" } else { "Kofi" }
 }
 
 test "a name is found for every visit of the day, with every seat in the book as well" {

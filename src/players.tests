@@ -23,10 +23,10 @@ fn Player.choose(self, today: Day) -> Call? {
 // Presses one key, as a person might a few times a second.
 pub fn Player.press(self, edit today: Day) {
   wanted = @choose(today) else return
-  if today.seller.chosen_seat() == wanted.seat { return today.ask(:usual) }
+  if today.seller.chosen_seat() == wanted.seat { return today.request_handoff(:usual) }
 
   from = today.chosen_call()?.position else today.seller.position
-  if wanted.position == from { return today.ask(:usual) }
+  if wanted.position == from { return today.request_handoff(:usual) }
   today.head(if wanted.position > from { :forward } else { :back })
 }
 
@@ -34,7 +34,7 @@ pub fn Player.press(self, edit today: Day) {
 pub fn offer_bags(edit today: Day) {
   if today.seller.handing is not none { return }
   if today.chosen_call() is some(call) and call.handoff == :bag {
-    if today.seller.requests.is_empty() { today.ask(:even_if_marked) }
+    if today.seller.requests.is_empty() { today.request_handoff(:even_if_marked) }
   } else if today.answerable_calls().first_where(call => call.handoff == :bag) is some(next) {
     from = today.chosen_call()?.position else today.seller.position
     today.head(if next.position > from { :forward } else { :back })

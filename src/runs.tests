@@ -160,8 +160,8 @@ fn Run.play_at_random(edit self, edit rng: random.Rng) {
     match rng.below(60) {
       0 => @game.app.day.head(:back)
       1 => @game.app.day.head(:forward)
-      2..=9 => @game.app.day.ask(:usual)
-      10 => @game.app.day.ask(:even_if_marked)
+      2..=9 => @game.app.day.request_handoff(:usual)
+      10 => @game.app.day.request_handoff(:even_if_marked)
       else => {}
     }
 

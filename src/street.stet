@@ -101,8 +101,8 @@ fn draw_bus(edit frame: Frame, camera: Camera, bus: Bus, riders: Passengers) {
   frame.put(front - 6, window_row, "  o █▙", edge)
   for seat in bus.route.seats() {
     (face, style) = match riders.at(seat) {
-      some(:served(:won_over)) => (" ♥‿♥ ", fond)
-      some(:served(:indifferent)) => (" ^‿^ ", plain)
+      some(:served(:in_time)) => (" ♥‿♥ ", fond)
+      some(:served(:late)) => (" ^‿^ ", plain)
       some(:given_up) => (" -_- ", faint)
       some(:calling(_, _)) | some(:regular(_)) | none => ("  o  ", faint)
     }

@@ -105,10 +105,10 @@ pub fn Traffic.seats_at_curb(self) -> List<Seat> {
 }
 
 // The number of the next light that this bus will stop at, if there's one today.
-pub fn Traffic.next_visit(self, route: Route) -> Int? {
-  claim if result is some(visit) { @light_number < visit <= 6 and route.stops_at(visit) }
+pub fn Traffic.next_light_for(self, route: Route) -> Int? {
+  claim if result is some(number) { @light_number < number <= 6 and route.stops_at(number) }
   claim every later in @light_number + 1..7 {
-    if route.stops_at(later) { result is some(visit) and visit <= later }
+    if route.stops_at(later) { result is some(number) and number <= later }
   }
 
   next = @light_number + (if route.stops_at(@light_number) { 2 } else { 1 })

@@ -54,7 +54,7 @@ test "a bus comes back at the light that was promised" {
   route = each(Route.all)
   for at, traffic in starts {
     next = starts[at + 1..].first_where(later => later.bus(route) is not none)
-    expect traffic.next_visit(route) == next?.light_number
+    expect traffic.next_light_for(route) == next?.light_number
   }
 }
 

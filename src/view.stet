@@ -26,8 +26,8 @@ pub fn show(edit app: App) {
     match app.page {
       :opening_guide | :guide => how_to_play(edit app)
       :paused => paused(edit app)
-      :selling if app.day.is_over() => dusk(edit app)
-      :selling => roadside(edit app)
+      :today if app.day.is_over() => dusk(edit app)
+      :today => roadside(edit app)
     }
   })
 }
@@ -64,7 +64,7 @@ fn ask(edit app: App, question: Question) {
 
 fn go_ahead(edit app: App, question: Question) {
   match question {
-    :new_game => app = App.new(random_day_number(), :selling)
+    :new_game => app = App.new(random_day_number(), :today)
     :replay_day => app.replay_day()
     :quit => ui.quit()
   }
@@ -73,7 +73,7 @@ fn go_ahead(edit app: App, question: Question) {
 fn how_to_play(edit app: App) {
   guide.show()
   footer(edit app, "space play")
-  if ui.is_pressed(:char(' ')) or ui.is_pressed(:char('?')) { app.page = :selling }
+  if ui.is_pressed(:char(' ')) or ui.is_pressed(:char('?')) { app.page = :today }
 }
 
 fn paused(edit app: App) {
@@ -86,7 +86,7 @@ fn paused(edit app: App) {
   })
 
   footer(edit app, "space carry on   ↑ ↓ scroll")
-  if ui.is_pressed(:char(' ')) or ui.is_pressed(:char('p')) { app.page = :selling }
+  if ui.is_pressed(:char(' ')) or ui.is_pressed(:char('p')) { app.page = :today }
 }
 
 fn roadside(edit app: App) {
@@ -94,8 +94,8 @@ fn roadside(edit app: App) {
   if app.question is none and ui.every("tick", tick_time) { today.tick() }
   if ui.is_pressed(:left) { today.head(:back) }
   if ui.is_pressed(:right) { today.head(:forward) }
-  if ui.is_pressed(:char(' ')) { today.ask(:usual) }
-  if ui.is_pressed(:char('o')) { today.ask(:even_if_marked) }
+  if ui.is_pressed(:char(' ')) { today.request_handoff(:usual) }
+  if ui.is_pressed(:char('o')) { today.request_handoff(:even_if_marked) }
   if ui.is_pressed(:char('p')) { app.page = :paused }
   if ui.is_pressed(:char('?')) { app.page = :guide }
 

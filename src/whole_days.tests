@@ -15,8 +15,8 @@ type Watched {
   was_marked: Bool = false,
   // The open sales that weren't marked as she began them, which promises their change.
   promised: Set<Seat> = Set(),
-  // The promises that she kept while a marked sale was in the book too.
-  kept_beside_credit: Size = 0,
+  // The promises that she honored while a marked sale was in the book too.
+  honored_beside_credit: Size = 0,
 }
 
 fn Watched.new(seed: Int) -> Watched { Watched { day: Day.new(seed) } }
@@ -28,7 +28,7 @@ fn pieces_held(today: Day) -> Cash {
 }
 
 fn Watched.press_o(edit self) {
-  @day.ask(:even_if_marked)
+  @day.request_handoff(:even_if_marked)
   @offered_credit = @day.seller.chosen_seat()
 }
 
@@ -89,7 +89,7 @@ fn Watched.check_handoff(edit self, before: Day, seat: Seat) {
 
   if after is none and @promised.has(seat) {
     _ = @promised.swap_remove(seat)
-    if due > 0 and @day.till.tabs.size > @promised.size { @kept_beside_credit += 1 }
+    if due > 0 and @day.till.tabs.size > @promised.size { @honored_beside_credit += 1 }
   }
 }
 
@@ -99,7 +99,7 @@ fn play_at_random(day_number: Int, uses_credit: Bool, edit rng: random.Rng) -> W
     match rng.below(60) {
       0 => watched.day.head(:back)
       1 => watched.day.head(:forward)
-      2..=9 => watched.day.ask(:usual)
+      2..=9 => watched.day.request_handoff(:usual)
       10 if uses_credit => watched.press_o()
       else => {}
     }
@@ -117,7 +117,7 @@ test "the rules hold whatever keys are pressed" {
   expect watched.day.till.takings > 0
 
   // With o, each of these days really does mix both kinds of sale.
-  expect (watched.kept_beside_credit > 0) == uses_credit
+  expect (watched.honored_beside_credit > 0) == uses_credit
 }
 
 test "they hold on a day of any number" (day_number: Int, keys_seed: Int) {
