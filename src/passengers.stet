@@ -1,6 +1,6 @@
 // Who is at each window, and what they want. Each window calls at most once at each light.
 import random { Rng }
-import ./cash { Cash, Piece }
+import ./offers
 import ./routes { Seat }
 import ./till { Bags, Order, Till, most_bags }
 import ./traffic { Traffic, lights_in_a_day }
@@ -13,26 +13,6 @@ pub const prompt_ticks = patience / 2
 
 // How long a quiet window takes to call, on average.
 const quiet_ticks = 14 * second
-
-// The bags that are wanted, the money that's held up, and how common that is. Only the first five
-// bring in coins, and the rest take more out.
-const offers: List<(Bags, List<Piece>, F64)> = [
-  (1, [:two, :one], 10.0),
-  (1, [:one, :one, :one], 2.0),
-  (2, [:two, :two, :two], 4.0),
-  (2, [:five, :one], 3.0),
-  (3, [:five, :two, :two], 2.0),
-  (1, [:five], 21.0),
-  (1, [:ten], 12.0),
-  (1, [:twenty], 7.0),
-  (1, [:fifty], 2.0),
-  (2, [:five, :two], 4.0),
-  (2, [:ten], 13.0),
-  (2, [:twenty], 6.0),
-  (3, [:ten], 7.0),
-  (3, [:twenty], 4.0),
-  (3, [:fifty], 3.0),
-]
 
 const names = (
   "Ama Kofi Esi Yaw Abena Kwame Efua Kojo Akosua Kwesi Adwoa Kwaku Yaa Fiifi Afia Ekow "
@@ -362,7 +342,7 @@ fn Passengers.invite_call(edit self, visit: Visit, till: Till, edit rng: Rng) {
   }
 
   if expected is some(regular) {
-    @by_seat[visit.seat] = :regular(regular.order(edit rng))
+    @by_seat[visit.seat] = :regular(offers.draw_order_for(regular.name, regular.bags, edit rng))
 
     // Their name moves with them to their seat.
     prove every place: Place {
@@ -402,25 +382,11 @@ fn Passengers.next_free_visit(self, visit: Visit) -> Visit? {
   none
 }
 
-fn Regular.order(self, edit rng: Rng) -> Order {
-  claim result.name == @name and result.bags == @bags
-
-  (_, payment) = pick_offer(offers.filter(offer => offer.0 == @bags), edit rng)
-  Order { name: @name, bags: @bags, payment }
-}
-
 fn Passengers.new_order(edit self, till: Till, edit rng: Rng) -> Order {
   claim every place: Place { name_in(self, till, place) != result.name }
   claim identical(self, Passengers { ..old self, next_name: @next_name })
 
-  (bags, payment) = pick_offer(offers, edit rng)
-  Order { name: @next_free_name(till), bags, payment }
-}
-
-fn pick_offer(choices: [(Bags, List<Piece>, F64)], edit rng: Rng) -> (Bags, Cash) {
-  pick = rng.weighted(choices.map(offer => offer.2)) else panic("the offers have weights")
-  (bags, payment, _) = choices[pick]
-  (bags, Cash.of(payment))
+  offers.draw_order(@next_free_name(till), edit rng)
 }
 
 // The names come round in turn, skipping those that are in use.

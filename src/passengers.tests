@@ -1,12 +1,5 @@
+import ./cash { Cash }
 import ./routes { Route }
-import ./till { bag_price }
-
-test "every offer covers its cost, and has no piece that isn't needed" {
-  for (bags, payment, _) in offers {
-    spare = Cash.of(payment).value() - bags * bag_price
-    expect spare >= 0 and payment.all(piece => piece.value > spare)
-  }
-}
 
 test "a window calls once at a light, and gives up after sixteen seconds" {
   var rng = random.new(each(0..5))
@@ -108,21 +101,6 @@ test "a regular's name is skipped while they're expected or calling, and is free
   if has_rolled_in { passengers.invite_call(visit, till, edit rng) }
   is_lost = is_held and has_rolled_in and visit.light_number == 5
   expect passengers.next_free_name(till) == if is_lost { "Ama" } else { "Kofi" }
-}
-
-test "a regular holds up what any caller might for that many bags, and as often" {
-  bags = each(2, 3)
-  var rng = random.new(1), drawn = Map<Cash, Int>()
-  for _ in 0..10_000 {
-    drawn.increment(Regular { name: "Ama", bags }.order(edit rng).payment)
-  }
-
-  usual = offers.filter(offer => offer.0 == bags)
-  expect drawn.size == usual.size
-  for (_, payment, weight) in usual {
-    share = F64(drawn[Cash.of(payment)]) / 10_000.0
-    expect (share - weight / usual.sum(offer => offer.2)).abs() < 0.02
-  }
 }
 
 // The calls of a first red, and the ticks at which they began, while every seat of the other buses
