@@ -2,10 +2,8 @@
 import random { Rng }
 import ./cash { Cash }
 import ./kiosk
-import ./passengers {
-  Passengers, Place, Visit, has_distinct_names, is_no_regular_dropped, has_met_regulars, name_at,
-  name_in,
-}
+import ./passengers { Passengers, Place, has_distinct_names, name_at, name_in }
+import ./regulars { Visit, has_met_regulars, is_no_regular_dropped }
 import ./routes { Seat }
 import ./seller { Direction, Handing, Request, Seller, can_get_to }
 import ./till { Handoff, Order, Till, bag_price, has_same_other_tabs, is_one_handoff }
@@ -61,7 +59,7 @@ pub fn Day.new(seed: Int) -> Day {
 pub fn Day.is_over(self) -> Bool { @traffic.light is :dusk }
 
 // The number of customers who will look for her tomorrow.
-pub fn Day.hearts(self) -> Size { @passengers.won_over.size }
+pub fn Day.hearts(self) -> Size { @passengers.regulars.won_over.size }
 
 pub fn Day.buy_coins(edit self) {
   require @is_over()
@@ -98,11 +96,11 @@ pub fn Day.next_morning(self, seed: Int) -> Day {
   }
 
   // The morning's regulars are just those whom the report counted.
-  claim identical(result.passengers.expected, @passengers.won_over)
+  claim identical(result.passengers.regulars.expected, @passengers.regulars.won_over)
   claim every seat: Seat { result.passengers.at(seat) is none or @till.tabs.has(seat) }
 
   claim result.traffic.light_number == 1 and result.traffic.light == :red(40 * second)
-  claim result.till.takings == 0 and result.hearts() == 0 and result.passengers.regulars_kept == 0
+  claim result.till.takings == 0 and result.hearts() == 0 and result.passengers.regulars.kept == 0
 
   var rng = random.new(seed)
   traffic = Traffic.new(edit rng)
@@ -225,11 +223,12 @@ spec fn is_nobody_renamed(before: Day, after: Day) -> Bool {
 
 spec fn has_won_only_at_finish(before: Day, after: Day) -> Bool {
   every visit: Visit {
-    if after.passengers.won_over.get(visit) != before.passengers.won_over.get(visit) {
+    if after.passengers.regulars.won_over.get(visit)
+        != before.passengers.regulars.won_over.get(visit) {
       visit.light_number == after.traffic.light_number
         and before.till.tabs.get(visit.seat) is some(tab)
         and not after.till.tabs.has(visit.seat)
-        and after.passengers.won_over.get(visit) is some(regular)
+        and after.passengers.regulars.won_over.get(visit) is some(regular)
         and regular.name == tab.order.name
         and regular.bags == min(tab.order.bags + 1, 3)
     }
@@ -241,9 +240,10 @@ spec fn has_won_as_settled(before: Day, after: Day) -> Bool {
   every seat, tab in before.till.tabs {
     visit = Visit { seat, light_number: after.traffic.light_number }
     if before.passengers.was_served_in_time(seat) and not after.till.tabs.has(seat) {
-      after.passengers.won_over.get(visit)?.name == tab.order.name
+      after.passengers.regulars.won_over.get(visit)?.name == tab.order.name
     } else {
-      after.passengers.won_over.get(visit) == before.passengers.won_over.get(visit)
+      after.passengers.regulars.won_over.get(visit)
+        == before.passengers.regulars.won_over.get(visit)
     }
   }
 }
@@ -253,7 +253,7 @@ spec fn has_counted_kept(before: Day, after: Day, seat: Seat?) -> Bool {
   is_kept = seat is some(served)
     and before.passengers.at(served) is some(:regular(_))
     and after.till.tabs.has(served)
-  after.passengers.regulars_kept == before.passengers.regulars_kept + if is_kept { 1 } else { 0 }
+  after.passengers.regulars.kept == before.passengers.regulars.kept + if is_kept { 1 } else { 0 }
 }
 
 pub fn Day.tick(edit self) {
@@ -424,7 +424,7 @@ fn Day.continue_handoff(edit self, take handing: Handing) {
   claim has_won_only_at_finish(old self, self)
   claim has_won_as_settled(old self, self)
   claim has_counted_kept(old self, self, handing.seat)
-  claim identical(@passengers.expected, (old @passengers).expected)
+  claim identical(@passengers.regulars.expected, (old @passengers).regulars.expected)
   claim every seat: Seat {
     @passengers.at(seat) == (old @passengers).at(seat)
       or seat == handing.seat

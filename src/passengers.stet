@@ -1,9 +1,12 @@
 // Who is at each window, and what they want. Each window calls at most once at each light.
 import random { Rng }
 import ./offers
+import ./regulars {
+  Regular, Regulars, Visit, expected_after_stop, has_met_regulars, is_no_regular_dropped,
+}
 import ./routes { Seat }
-import ./till { Bags, Order, Till, most_bags }
-import ./traffic { Traffic, lights_in_a_day }
+import ./till { Order, Till }
+import ./traffic { Traffic }
 import ./units { second }
 
 pub const patience = 16 * second
@@ -31,12 +34,6 @@ const spare_names = (
     + "Nana Opoku Owusu Pokua"
 ).words().map(name => Text(name))
 
-// A window, at one of the day's lights.
-pub data Visit { seat: Seat, light_number: Int }
-
-// A customer who will look for her, and the bags that they'll want.
-pub data Regular { name: Text, bags: Bags }
-
 // A bag is `in_time` if it started up while a heart or a ★ showed. Its buyer is won over only once
 // the exchange is finished, which may be never.
 pub type Timing = late | in_time
@@ -59,9 +56,7 @@ fn Passenger.order(self) -> Order? {
 
 pub type Passengers {
   by_seat: Map<Seat, Passenger> = Map(),
-  pub readonly expected: Map<Visit, Regular> = Map(),  // Today's regulars who are yet to roll in.
-  pub readonly won_over: Map<Visit, Regular> = Map(),  // Tomorrow's regulars.
-  pub readonly regulars_kept: Size = 0,                // Today's regulars who have had their bag.
+  pub readonly regulars: Regulars = Regulars.new(),
   next_name: Size,
 }
 
@@ -71,7 +66,8 @@ pub fn Passengers.new(edit rng: Rng) -> Passengers {
 
 // Those in the book keep their seats overnight, and those who were won over become regulars.
 pub fn Passengers.next_morning(self, till: Till, edit rng: Rng) -> Passengers {
-  claim identical(result.expected, @won_over) and result.won_over.is_empty()
+  claim identical(result.regulars.expected, @regulars.won_over)
+    and result.regulars.won_over.is_empty()
   claim every seat: Seat {
     if not till.tabs.has(seat) { result.at(seat) is none }
   }
@@ -83,7 +79,12 @@ pub fn Passengers.next_morning(self, till: Till, edit rng: Rng) -> Passengers {
     }
   }
 
-  var morning = Passengers { ..Passengers.new(edit rng), by_seat: @by_seat, expected: @won_over }
+  var morning = Passengers {
+    ..Passengers.new(edit rng),
+    by_seat: @by_seat,
+    regulars: @regulars.next_morning(),
+  }
+
   morning.by_seat.retain((seat, _) => till.tabs.has(seat))
   morning
 }
@@ -104,8 +105,8 @@ pub type Place = seated(Seat) | expected(Visit) | won_over(Visit)
 pub spec fn name_in(passengers: Passengers, till: Till, place: Place) -> Text? {
   match place {
     :seated(seat) => name_at(passengers, till, seat)
-    :expected(visit) => passengers.expected.get(visit)?.name
-    :won_over(visit) => passengers.won_over.get(visit)?.name
+    :expected(visit) => passengers.regulars.expected.get(visit)?.name
+    :won_over(visit) => passengers.regulars.won_over.get(visit)?.name
   }
 }
 
@@ -119,6 +120,31 @@ pub spec fn has_distinct_names(passengers: Passengers, till: Till) -> Bool {
   }
 }
 
+// The name of the regular who was due at this visit has gone with them, to their seat or to a later
+// stop. No other name has moved or appeared.
+pub spec fn has_name_followed_regular(
+  before: Passengers,
+  after: Passengers,
+  till: Till,
+  visit: Visit,
+) -> Bool {
+  is_held = before.at(visit.seat) is not none
+  every place: Place {
+    is_their_new_place = match place {
+      :seated(seat) => seat == visit.seat and not is_held and not till.tabs.has(seat)
+      :expected(later) => later.seat == visit.seat
+        and is_held
+        and before.regulars.is_first_free_visit(later, visit.light_number)
+      :won_over(_) => false
+    }
+
+    came_from = if is_their_new_place { Place.expected(visit) } else { place }
+    if name_in(after, till, place) is some(name) {
+      place != :expected(visit) and name_in(before, till, came_from) == name
+    }
+  }
+}
+
 pub spec fn Passengers.is_calling(self, seat: Seat, regular: Regular) -> Bool {
   @at(seat) is some(:regular(order)) and order.name == regular.name and order.bags == regular.bags
 }
@@ -128,7 +154,7 @@ pub spec fn Passengers.has_heart_or_star(self, seat: Seat) -> Bool {
 }
 
 pub fn Passengers.serve(edit self, seat: Seat) {
-  if @at(seat) is some(:regular(_)) { @regulars_kept += 1 }
+  if @at(seat) is some(:regular(_)) { @regulars.count_as_kept() }
   timing: Timing = match @at(seat) {
     some(:regular(_)) => :in_time
     some(:calling(_, waited)) if waited < prompt_ticks => :in_time
@@ -142,85 +168,9 @@ pub fn Passengers.was_served_in_time(self, seat: Seat) -> Bool {
   @at(seat) is some(:served(:in_time))
 }
 
-// Call this as an exchange is finished. A customer who's won over will be back for one bag more.
+// Call this as an exchange is finished.
 pub fn Passengers.see_off(edit self, visit: Visit, order: Order) {
-  if @was_served_in_time(visit.seat) {
-    @won_over[visit] = Regular { name: order.name, bags: min(order.bags + 1, most_bags) }
-  }
-}
-
-spec fn is_due(visit: Visit, traffic: Traffic) -> Bool {
-  traffic.light is :red(_)
-    and traffic.light_number == visit.light_number
-    and traffic.seats_at_curb().has(visit.seat)
-}
-
-// Whether this is its bus's first stop after that light with no regular due at its window.
-spec fn Passengers.is_first_free_visit(self, visit: Visit, after_light: Int) -> Bool {
-  seat = visit.seat
-  after_light < visit.light_number <= 6
-    and seat.route.stops_at(visit.light_number)
-    and not @expected.has(visit)
-    and every light_number in after_light + 1..visit.light_number {
-      if seat.route.stops_at(light_number) { @expected.has(Visit { seat, light_number }) }
-    }
-}
-
-// Who is due at this visit, once its bus has rolled in to that light. A regular whose window is
-// held moves to the first free stop, and nobody else is added or moved.
-spec fn Passengers.expected_after_stop(self, visit: Visit, light_number: Int) -> Regular? {
-  if visit.light_number == light_number {
-    none
-  } else if @at(visit.seat) is not none and @is_first_free_visit(visit, light_number) {
-    @expected.get(Visit { ..visit, light_number })
-  } else {
-    @expected.get(visit)
-  }
-}
-
-// A regular who's due either calls, or is still expected at a later stop, unless their window is
-// held and each of those stops was already another regular's.
-pub spec fn is_no_regular_dropped(before: Passengers, after: Passengers) -> Bool {
-  every visit, regular in before.expected {
-    seat = visit.seat
-    after.expected.get(visit) == regular
-      or after.is_calling(seat, regular)
-      or (any light_number in visit.light_number + 1..7 {
-        after.expected.get(Visit { seat, light_number }) == regular
-      })
-      or before.at(seat) is not none and every light_number in visit.light_number + 1..7 {
-        if seat.route.stops_at(light_number) { before.expected.has(Visit { seat, light_number }) }
-      }
-  }
-}
-
-pub spec fn has_met_regulars(before: Passengers, after: Passengers, traffic: Traffic) -> Bool {
-  // A regular calls once their bus is at the curb at their own light, unless someone else holds the
-  // window.
-  is_nobody_missed = every visit, regular in before.expected {
-    if is_due(visit, traffic) {
-      after.is_calling(visit.seat, regular) or before.at(visit.seat) is not none
-    }
-  }
-
-  is_rightly_expected = every visit: Visit {
-    is_at_curb = traffic.light is :red(_) and traffic.seats_at_curb().has(visit.seat)
-    after.expected.get(visit)
-      == if is_at_curb {
-        before.expected_after_stop(visit, traffic.light_number)
-      } else {
-        before.expected.get(visit)
-      }
-  }
-
-  is_no_stranger_starred = every seat: Seat {
-    if after.at(seat) is some(:regular(_)) and after.at(seat) != before.at(seat) {
-      before.expected.get(Visit { seat, light_number: traffic.light_number }) is some(regular)
-        and after.is_calling(seat, regular)
-    }
-  }
-
-  is_nobody_missed and is_rightly_expected and is_no_stranger_starred
+  if @was_served_in_time(visit.seat) { @regulars.win_over(visit, order) }
 }
 
 // Nobody gives up while she's `attending` to them, and a passenger with a tab keeps their seat.
@@ -246,7 +196,7 @@ pub fn Passengers.tick(edit self, traffic: Traffic, till: Till, attending: Seat?
 
   claim has_met_regulars(old self, self, traffic)
   claim is_no_regular_dropped(old self, self)
-  claim identical(@won_over, old @won_over)
+  claim identical(@regulars.won_over, (old @regulars).won_over)
 
   @pass_time(traffic, till, attending)
   if traffic.light is not :red(_) { return }
@@ -254,21 +204,23 @@ pub fn Passengers.tick(edit self, traffic: Traffic, till: Till, attending: Seat?
   seats = traffic.seats_at_curb()
   for done, seat in seats {
     invariant if has_distinct_names(old self, till) { has_distinct_names(self, till) }
-    invariant identical(@won_over, before.won_over)
+    invariant identical(@regulars.won_over, before.regulars.won_over)
     invariant every visit: Visit {
-      @expected.get(visit)
+      @regulars.expected.get(visit)
         == if seats[..done].has(visit.seat) {
-          before.expected_after_stop(visit, traffic.light_number)
+          expected_after_stop(before, visit, traffic.light_number)
         } else {
-          before.expected.get(visit)
+          before.regulars.expected.get(visit)
         }
     }
 
     invariant every other: Seat {
       if before.at(other) is not none or not seats[..done].has(other) {
         @at(other) == before.at(other)
-      } else if before.expected.get(Visit { seat: other, light_number: traffic.light_number })
-          is some(regular) {
+      } else if before.regulars.expected.get(Visit {
+        seat: other,
+        light_number: traffic.light_number,
+      }) is some(regular) {
         @is_calling(other, regular)
       } else {
         @at(other) is none or @at(other) is some(:calling(_, _))
@@ -299,16 +251,17 @@ fn Passengers.pass_time(edit self, traffic: Traffic, till: Till, attending: Seat
   }
 }
 
-// A regular calls as their bus rolls in, and is put off if someone else holds the window.
+// A regular calls as their bus rolls in, and is put off if someone else holds the window. A
+// stranger may call from any window that's free.
 fn Passengers.invite_call(edit self, visit: Visit, till: Till, edit rng: Rng) {
   claim if has_distinct_names(old self, till) { has_distinct_names(self, till) }
-  claim identical(@won_over, old @won_over)
+  claim identical(@regulars.won_over, (old @regulars).won_over)
   claim every other: Visit {
-    @expected.get(other)
+    @regulars.expected.get(other)
       == if other.seat == visit.seat {
-        (old self).expected_after_stop(other, visit.light_number)
+        expected_after_stop(old self, other, visit.light_number)
       } else {
-        (old @expected).get(other)
+        (old @regulars).expected.get(other)
       }
   }
 
@@ -317,69 +270,24 @@ fn Passengers.invite_call(edit self, visit: Visit, till: Till, edit rng: Rng) {
   }
 
   claim if (old self).at(visit.seat) is none {
-    if (old @expected).get(visit) is some(regular) {
+    if (old @regulars).expected.get(visit) is some(regular) {
       @is_calling(visit.seat, regular)
     } else {
       @at(visit.seat) is none or @at(visit.seat) is some(:calling(_, _))
     }
   }
 
-  expected = @expected.swap_remove(visit)
   if @by_seat.has(visit.seat) {
-    if expected is some(regular) and @next_free_visit(visit) is some(later) {
-      @expected[later] = regular
-
-      // Their name moves with them to that stop.
-      prove every place: Place {
-        came_from = if place == :expected(later) { Place.expected(visit) } else { place }
-        name_in(self, till, place) is none
-          or place != :expected(visit)
-            and name_in(self, till, place) == name_in(old self, till, came_from)
-      }
-    }
-
-    return
-  }
-
-  if expected is some(regular) {
+    @regulars.put_off(visit)
+  } else if @regulars.take_due(visit) is some(regular) {
     @by_seat[visit.seat] = :regular(offers.draw_order_for(regular.name, regular.bags, edit rng))
-
-    // Their name moves with them to their seat.
-    prove every place: Place {
-      came_from = if place == :seated(visit.seat) and not till.tabs.has(visit.seat) {
-        Place.expected(visit)
-      } else {
-        place
-      }
-
-      name_in(self, till, place) is none
-        or place != :expected(visit)
-          and name_in(self, till, place) == name_in(old self, till, came_from)
-    }
   } else if rng.below(quiet_ticks) == 0 {
     @by_seat[visit.seat] = :calling(@new_order(till, edit rng), 0)
   }
-}
 
-// The bus's first later stop today at which no regular is due at this window.
-fn Passengers.next_free_visit(self, visit: Visit) -> Visit? {
-  claim every later: Visit {
-    (result == later)
-      == (later.seat == visit.seat and @is_first_free_visit(later, visit.light_number))
+  prove if (old @regulars).expected.has(visit) {
+    has_name_followed_regular(old self, self, till, visit)
   }
-
-  for light_number in visit.light_number + 1..lights_in_a_day + 1 {
-    invariant every passed in visit.light_number + 1..light_number {
-      if visit.seat.route.stops_at(passed) {
-        @expected.has(Visit { ..visit, light_number: passed })
-      }
-    }
-
-    later = Visit { ..visit, light_number }
-    if visit.seat.route.stops_at(light_number) and not @expected.has(later) { return later }
-  }
-
-  none
 }
 
 fn Passengers.new_order(edit self, till: Till, edit rng: Rng) -> Order {
@@ -406,6 +314,6 @@ fn Passengers.next_free_name(edit self, till: Till) -> Text {
 fn Passengers.is_name_in_use(self, name: Str, till: Till) -> Bool {
   till.tabs.any((_, tab) => tab.order.name == name)
     or @by_seat.any((_, passenger) => passenger.order() is some(order) and order.name == name)
-    or @expected.any((_, regular) => regular.name == name)
-    or @won_over.any((_, regular) => regular.name == name)
+    or @regulars.expected.any((_, regular) => regular.name == name)
+    or @regulars.won_over.any((_, regular) => regular.name == name)
 }

@@ -85,7 +85,7 @@ test "a name is found for every visit of the day, with every seat in the book as
 
   for visit in visits {
     given.push(passengers.next_free_name(till))
-    passengers.won_over[visit] = Regular { name: given[given.size - 1], bags: 2 }
+    passengers.regulars.win_over(visit, order_of(given[given.size - 1]))
   }
 
   expect Set.of(given).size == 28 + 84 and Set.of(given[..48]) == Set.of(names)
@@ -93,8 +93,9 @@ test "a name is found for every visit of the day, with every seat in the book as
 
 test "a regular's name is skipped while they're expected or calling, and is free if they're lost" {
   visit = Visit { ..visits[0], light_number: each(1, 3, 5) }
-  expected = Map.of_pairs([(visit, Regular { name: "Ama", bags: 2 })])
-  var passengers = Passengers { expected, next_name: 0 }, rng = random.new(1)
+  var yesterday = Regulars.new(), rng = random.new(1)
+  yesterday.win_over(visit, order_of("Ama"))
+  var passengers = Passengers { regulars: yesterday.next_morning(), next_name: 0 }
   till = Till.new(Cash {})
   (is_held, has_rolled_in) = (each(false, true), each(false, true))
   if is_held { passengers.serve(visit.seat) }

@@ -62,8 +62,8 @@ fn tomorrow(app: App) {
   ui.label("{hearts.with_noun("customer", "customers")} will look for you", style: strong)
   if hearts > 0 { ui.text("♥ ".repeat(hearts), style: fond) }
   if app.days_played > 1 {
-    regulars = app.morning.passengers.expected.size.with_noun("regular", "regulars")
-    ui.label("Kept {app.day.passengers.regulars_kept} of {regulars}")
+    regulars = app.morning.passengers.regulars.expected.size.with_noun("regular", "regulars")
+    ui.label("Kept {app.day.passengers.regulars.kept} of {regulars}")
   }
 }
 
