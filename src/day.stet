@@ -2,7 +2,8 @@
 import random { Rng }
 import ./cash { Cash }
 import ./kiosk
-import ./passengers { Passengers, Place, has_distinct_names, name_at, name_in }
+import ./names { Place, has_distinct_names, name_at, name_in }
+import ./passengers { Passengers }
 import ./regulars { Visit, has_met_regulars, is_no_regular_dropped }
 import ./routes { Seat }
 import ./seller { Direction, Handing, Request, Seller, can_get_to }

@@ -1,5 +1,6 @@
-// Who is at each window, and what they want. Each window calls at most once at each light.
+// Who is at each window. Each window calls at most once at each light.
 import random { Rng }
+import ./names { Names, Place, has_distinct_names, has_name_followed_regular, name_in }
 import ./offers
 import ./regulars {
   Regular, Regulars, Visit, expected_after_stop, has_met_regulars, is_no_regular_dropped,
@@ -17,23 +18,6 @@ pub const prompt_ticks = patience / 2
 // How long a quiet window takes to call, on average.
 const quiet_ticks = 14 * second
 
-const names = (
-  "Ama Kofi Esi Yaw Abena Kwame Efua Kojo Akosua Kwesi Adwoa Kwaku Yaa Fiifi Afia Ekow "
-    + "Naa Nii Dede Tetteh Korkor Lamptey Sena Selorm Dzifa Edem Mawusi Elikem Amina Musah Zenab Issah "
-    + "Araba Ebo Serwaa Osei Gifty Prosper Mercy Samuel Comfort Bright Vida Isaac Mansa Ato Hawa Fuseini"
-).words().map(name => Text(name))
-
-// These are for when all of the usual names are in use. Putting them in that list would change who
-// calls on every numbered day.
-const spare_names = (
-  "Kobina Kwabena Akua Aba Ekua Esther Grace Joseph Daniel Felicia Agnes Janet Eric Frank "
-    + "Linda Lydia Martha Moses Peter Rita Ruth Seth Stella Victor Abla Afi Adzo Akpene Delali "
-    + "Enyonam Etornam Kafui Kekeli Komla Kossi Senyo Sefako Yayra Adjei Adoley Ayele Ayitey "
-    + "Dedei Kai Lamiley Odartey Okailey Tettey Abiba Adisa Asana Azara Fati Habiba Iddrisu "
-    + "Memuna Rahim Salifu Seidu Sule Yakubu Adoma Afriyie Agyei Boakye Boateng Gyamfi Konadu "
-    + "Nana Opoku Owusu Pokua"
-).words().map(name => Text(name))
-
 // A bag is `in_time` if it started up while a heart or a ★ showed. Its buyer is won over only once
 // the exchange is finished, which may be never.
 pub type Timing = late | in_time
@@ -47,7 +31,7 @@ pub type Passenger =
   | served(Timing)
 
 // What they're calling for, if they have yet to get their chips.
-fn Passenger.order(self) -> Order? {
+pub fn Passenger.order(self) -> Order? {
   match self {
     :calling(order, _) | :regular(order) => order
     :given_up | :served(_) => none
@@ -57,12 +41,10 @@ fn Passenger.order(self) -> Order? {
 pub type Passengers {
   by_seat: Map<Seat, Passenger> = Map(),
   pub readonly regulars: Regulars = Regulars.new(),
-  next_name: Size,
+  names: Names,
 }
 
-pub fn Passengers.new(edit rng: Rng) -> Passengers {
-  Passengers { next_name: rng.below(names.size) }
-}
+pub fn Passengers.new(edit rng: Rng) -> Passengers { Passengers { names: Names.new(edit rng) } }
 
 // Those in the book keep their seats overnight, and those who were won over become regulars.
 pub fn Passengers.next_morning(self, till: Till, edit rng: Rng) -> Passengers {
@@ -93,57 +75,6 @@ pub fn Passengers.next_morning(self, till: Till, edit rng: Rng) -> Passengers {
 pub fn Passengers.at(self, seat: Seat) -> Passenger? { @by_seat.get(seat) }
 
 pub fn Passengers.order_at(self, seat: Seat) -> Order? { (try @at(seat)).order() }
-
-// The name of whoever is in the book for this seat, or else is calling from it.
-pub spec fn name_at(passengers: Passengers, till: Till, seat: Seat) -> Text? {
-  (till.tabs.get(seat)?.order else passengers.order_at(seat))?.name
-}
-
-// Each of the places in which a passenger has a name.
-pub type Place = seated(Seat) | expected(Visit) | won_over(Visit)
-
-pub spec fn name_in(passengers: Passengers, till: Till, place: Place) -> Text? {
-  match place {
-    :seated(seat) => name_at(passengers, till, seat)
-    :expected(visit) => passengers.regulars.expected.get(visit)?.name
-    :won_over(visit) => passengers.regulars.won_over.get(visit)?.name
-  }
-}
-
-pub spec fn has_distinct_names(passengers: Passengers, till: Till) -> Bool {
-  every place: Place {
-    every other: Place {
-      if other != place and name_in(passengers, till, place) is some(name) {
-        name_in(passengers, till, other) != name
-      }
-    }
-  }
-}
-
-// The name of the regular who was due at this visit has gone with them, to their seat or to a later
-// stop. No other name has moved or appeared.
-pub spec fn has_name_followed_regular(
-  before: Passengers,
-  after: Passengers,
-  till: Till,
-  visit: Visit,
-) -> Bool {
-  is_held = before.at(visit.seat) is not none
-  every place: Place {
-    is_their_new_place = match place {
-      :seated(seat) => seat == visit.seat and not is_held and not till.tabs.has(seat)
-      :expected(later) => later.seat == visit.seat
-        and is_held
-        and before.regulars.is_first_free_visit(later, visit.light_number)
-      :won_over(_) => false
-    }
-
-    came_from = if is_their_new_place { Place.expected(visit) } else { place }
-    if name_in(after, till, place) is some(name) {
-      place != :expected(visit) and name_in(before, till, came_from) == name
-    }
-  }
-}
 
 pub spec fn Passengers.is_calling(self, seat: Seat, regular: Regular) -> Bool {
   @at(seat) is some(:regular(order)) and order.name == regular.name and order.bags == regular.bags
@@ -282,7 +213,7 @@ fn Passengers.invite_call(edit self, visit: Visit, till: Till, edit rng: Rng) {
   } else if @regulars.take_due(visit) is some(regular) {
     @by_seat[visit.seat] = :regular(offers.draw_order_for(regular.name, regular.bags, edit rng))
   } else if rng.below(quiet_ticks) == 0 {
-    @by_seat[visit.seat] = :calling(@new_order(till, edit rng), 0)
+    @by_seat[visit.seat] = :calling(@draw_strangers_order(till, edit rng), 0)
   }
 
   prove if (old @regulars).expected.has(visit) {
@@ -290,30 +221,9 @@ fn Passengers.invite_call(edit self, visit: Visit, till: Till, edit rng: Rng) {
   }
 }
 
-fn Passengers.new_order(edit self, till: Till, edit rng: Rng) -> Order {
+fn Passengers.draw_strangers_order(edit self, till: Till, edit rng: Rng) -> Order {
   claim every place: Place { name_in(self, till, place) != result.name }
-  claim identical(self, Passengers { ..old self, next_name: @next_name })
+  claim identical(self, Passengers { ..old self, names: @names })
 
-  offers.draw_order(@next_free_name(till), edit rng)
-}
-
-// The names come round in turn, skipping those that are in use.
-fn Passengers.next_free_name(edit self, till: Till) -> Text {
-  claim every place: Place { name_in(self, till, place) != result }
-
-  for _ in names {
-    name = names[@next_name]
-    @next_name = (@next_name + 1) % names.size
-    if not @is_name_in_use(name, till) { return name }
-  }
-
-  spare_names.first_where(name => not @is_name_in_use(name, till))
-    else panic("there are more names than seats and regulars")
-}
-
-fn Passengers.is_name_in_use(self, name: Str, till: Till) -> Bool {
-  till.tabs.any((_, tab) => tab.order.name == name)
-    or @by_seat.any((_, passenger) => passenger.order() is some(order) and order.name == name)
-    or @regulars.expected.any((_, regular) => regular.name == name)
-    or @regulars.won_over.any((_, regular) => regular.name == name)
+  offers.draw_order(@names.next_free(@by_seat, @regulars, till), edit rng)
 }
