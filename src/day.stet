@@ -7,7 +7,8 @@ import ./passengers { Passengers }
 import ./regulars { Visit, has_met_regulars, is_no_regular_dropped }
 import ./routes { Seat }
 import ./seller { Direction, Handing, Request, Seller, can_get_to }
-import ./till { Handoff, Order, Till, bag_price, has_same_other_tabs, is_one_handoff }
+import ./tick_rules as rules
+import ./till { Handoff, Order, Till, bag_price }
 import ./traffic { Traffic, is_next_tick, stop_line }
 import ./units { cell, second }
 
@@ -208,154 +209,47 @@ pub fn Day.request_handoff(edit self, request: Request) {
 }
 
 // Whether this seat's bus is on the road, and she's within three cells of its window.
-spec fn Day.is_at(self, seat: Seat) -> Bool {
+pub spec fn Day.is_at(self, seat: Seat) -> Bool {
   @traffic.bus(seat.route) is some(bus)
     and -3 * cell <= bus.position(seat) - @seller.position <= 3 * cell
 }
 
-spec fn is_nobody_renamed(before: Day, after: Day) -> Bool {
-  every seat: Seat {
-    if name_at(before.passengers, before.till, seat) is some(name)
-        and name_at(after.passengers, after.till, seat) is some(later_name) {
-      later_name == name
-    }
-  }
-}
-
-spec fn has_won_only_at_finish(before: Day, after: Day) -> Bool {
-  every visit: Visit {
-    if after.passengers.regulars.won_over.get(visit)
-        != before.passengers.regulars.won_over.get(visit) {
-      visit.light_number == after.traffic.light_number
-        and before.till.tabs.get(visit.seat) is some(tab)
-        and not after.till.tabs.has(visit.seat)
-        and after.passengers.regulars.won_over.get(visit) is some(regular)
-        and regular.name == tab.order.name
-        and regular.bags == min(tab.order.bags + 1, 3)
-    }
-  }
-}
-
-// A finished exchange adds its customer to tomorrow's just if they were won over.
-spec fn has_won_as_settled(before: Day, after: Day) -> Bool {
-  every seat, tab in before.till.tabs {
-    visit = Visit { seat, light_number: after.traffic.light_number }
-    if before.passengers.was_served_in_time(seat) and not after.till.tabs.has(seat) {
-      after.passengers.regulars.won_over.get(visit)?.name == tab.order.name
-    } else {
-      after.passengers.regulars.won_over.get(visit)
-        == before.passengers.regulars.won_over.get(visit)
-    }
-  }
-}
-
-// The count of those kept goes up by one as a regular gets their bag, and at no other time.
-spec fn has_counted_kept(before: Day, after: Day, seat: Seat?) -> Bool {
-  is_kept = seat is some(served)
-    and before.passengers.at(served) is some(:regular(_))
-    and after.till.tabs.has(served)
-  after.passengers.regulars.kept == before.passengers.regulars.kept + if is_kept { 1 } else { 0 }
-}
-
+// The claims are grouped by the rules in NOTES.md.
 pub fn Day.tick(edit self) {
-  // Nothing in the book changes unless she's at that window, so a debt outlasts its bus's absence.
-  claim every seat: Seat {
-    @till.tabs.get(seat) == (old @till).tabs.get(seat) or @is_at(seat)
-  }
+  // Rule 2: a sale that isn't marked has its change, and a marked one is the player's choice.
+  claim rules.change_is_set_aside_unless_marked(old self, self, (old @seller).handing)
+  claim rules.change_stays_set_aside(old self, self)
+  claim rules.unmarked_sales_go_ahead(old self, self)
+  claim rules.marked_sales_start_only_on_request(old self, self)
+  claim rules.no_request_is_made_up(old self, self)
 
-  // Nor does any money move, except in a handoff that changes the book.
-  claim identical(@till, old @till)
-    or (old @seller).handing is some(handing)
-      and @till.tabs.get(handing.seat) != (old @till).tabs.get(handing.seat)
-      and has_same_other_tabs(old @till, @till, handing.seat)
+  // Rule 3: what she owes stays in the book.
+  claim rules.debts_stay_until_paid(old self, self)
 
-  // A sale goes bag, bill, change, one handoff at a time.
-  claim every seat: Seat {
-    @till.tabs.get(seat) == (old @till).tabs.get(seat) or is_one_handoff(old @till, @till, seat)
-  }
+  // Rule 4: no money appears or vanishes.
+  claim rules.float_and_past_takings_stay(old self, self)
 
-  // Nobody's name changes while they're calling or in the book.
-  claim is_nobody_renamed(old self, self)
+  // Rule 5: a sale goes bag, bill, change, and nothing changes hands unless she's at that window.
+  claim rules.sales_move_by_one_handoff(old self, self)
+  claim rules.book_changes_only_at_window(old self, self)
+  claim rules.money_moves_only_in_handoff(old self, self, (old @seller).handing)
 
-  // Each regular calls at their own light and window or is put off, and nobody else is a regular.
-  claim has_met_regulars(old @passengers, @passengers, @traffic)
-
-  // No regular is lost while a stop is left for them.
-  claim is_no_regular_dropped(old @passengers, @passengers)
-
-  // A regular is counted as kept once, on the day that their bag goes up.
-  claim has_counted_kept(old self, self, (old @seller).handing?.seat)
-
-  // A customer is won over only as their exchange is finished, for that light and that window.
-  claim has_won_only_at_finish(old self, self)
-
-  // Whether they will be is settled as their bag goes up, by their heart or their ★.
-  claim every seat: Seat {
-    if @till.tabs.has(seat) and not (old @till).tabs.has(seat) {
-      @passengers.was_served_in_time(seat) == (old @passengers).has_heart_or_star(seat)
-    }
-  }
-
-  // A heart doesn't come or go while the bag is on its way, so it's the one that she began with.
-  claim if (old @seller).handing is some(handing)
-      and @traffic.bus(handing.seat.route) is not none
-      and not @till.tabs.has(handing.seat) {
-    @passengers.at(handing.seat) == (old @passengers).at(handing.seat)
-  }
-
-  // Once they're in the book, no delay wins or loses them.
-  claim every seat, _ in (old @till).tabs {
-    @passengers.was_served_in_time(seat) == (old @passengers).was_served_in_time(seat)
-  }
-
-  claim has_won_as_settled(old self, self)
-
-  claim @till.float == (old @till).float and @till.earlier_takings == (old @till).earlier_takings
+  // Rule 6: a red lasts forty seconds.
   claim is_next_tick(old @traffic, @traffic)
 
-  // A debt stays as it is until she hands over that much.
-  claim every seat, tab in (old @till).tabs {
-    if tab.is_paid and @till.tabs.get(seat) != some(tab) {
-      not @till.tabs.has(seat)
-        and @till.pouch.value() == (old @till).pouch.value() + tab.set_aside.value() - tab.debt()
-    }
-  }
+  // Rule 7: nobody's name changes.
+  claim rules.nobody_is_renamed(old self, self)
 
-  // A sale has its change set aside just if it wasn't marked as she began to pass up the bag.
-  claim every seat: Seat {
-    if @till.tabs.has(seat) and not (old @till).tabs.has(seat) {
-      (old @seller).handing is some(handing)
-        and handing.seat == seat
-        and handing.handoff == :bag
-        and @till.is_covered(seat) == not handing.was_marked
-    }
-  }
+  // Rule 10: each regular calls once or is put off, and is counted as kept at most once.
+  claim has_met_regulars(old @passengers, @passengers, @traffic)
+  claim is_no_regular_dropped(old @passengers, @passengers)
+  claim rules.regulars_are_kept_by_bag(old self, self, (old @seller).handing)
 
-  // That change stays set aside until the sale leaves the book, whoever else she serves.
-  claim every seat: Seat {
-    if (old @till).is_covered(seat) { @till.is_covered(seat) or not @till.tabs.has(seat) }
-  }
-
-  // A marked sale starts only if that's what the player asked for next.
-  claim if @seller.is_selling_on_credit() {
-    (old @seller).is_selling_on_credit() and @seller.handing?.seat == (old @seller).handing?.seat
-      or (old @seller).requests.first() == :even_if_marked
-  }
-
-  // If her hands are free and she's at the window, an unmarked sale that was asked for goes ahead.
-  claim if (old @seller).handing is none
-      and not (old @seller).requests.is_empty()
-      and (old @seller).chosen_seat() is some(seat)
-      and @call_at(seat) is some(call)
-      and @is_at(seat)
-      and not @is_marked(call) {
-    @seller.handing is some(handing) and handing.seat == seat
-  }
-
-  // Requests are used up or dropped, and never made up.
-  claim @seller.requests.is_empty()
-    or @seller.requests == (old @seller).requests
-    or @seller.requests.items() == (old @seller).requests.items()[1..]
+  // Rule 13: who is won over. These follow one exchange from its start to its finish.
+  claim rules.heart_waits_for_bag(old self, self, (old @seller).handing)
+  claim rules.timing_is_settled_by_bag(old self, self)
+  claim rules.timing_stays_settled(old self, self)
+  claim rules.customers_are_won_at_finish(old self, self)
 
   @traffic.tick(edit @rng)
   @passengers.tick(@traffic, @till, @seller.handing?.seat, edit @rng)
@@ -406,53 +300,43 @@ table can_do_without_change(handoff: Handoff, request: Request) -> Bool {
   :change | _               => false
 }
 
+// This seat's passenger may have had their bag. Nobody else has come, gone or got a new name.
+spec fn has_served_at_most(before: Day, after: Day, served: Seat) -> Bool {
+  has_no_new_names = every seat: Seat {
+    name = name_at(after.passengers, after.till, seat)
+    name is none or name == name_at(before.passengers, before.till, seat)
+  }
+
+  has_same_passengers = every seat: Seat {
+    after.passengers.at(seat) == before.passengers.at(seat)
+      or seat == served
+        and rules.is_new_in_book(before, after, seat)
+        and after.passengers.at(seat) is some(:served(_))
+  }
+
+  has_no_new_names
+    and has_same_passengers
+    and identical(after.passengers.regulars.expected, before.passengers.regulars.expected)
+}
+
 fn Day.continue_handoff(edit self, take handing: Handing) {
   proved require @seller.handing is none
   proved require @traffic.bus(handing.seat.route) is none
     or is_as_begun(handing, @till, @passengers)
 
-  // These say what a handoff does, so that the proof of `tick` needn't look inside it.
-  claim every seat: Seat {
-    name_at(@passengers, @till, seat) is none
-      or name_at(@passengers, @till, seat) == name_at(old @passengers, old @till, seat)
-  }
+  // The proof of `tick` doesn't look inside a handoff, so these are the rules that one could break.
+  claim rules.change_is_set_aside_unless_marked(old self, self, handing)
+  claim rules.change_stays_set_aside(old self, self)
+  claim rules.debts_stay_until_paid(old self, self)
+  claim rules.sales_move_by_one_handoff(old self, self)
+  claim rules.book_changes_only_at_window(old self, self)
+  claim rules.money_moves_only_in_handoff(old self, self, handing)
+  claim rules.regulars_are_kept_by_bag(old self, self, handing)
+  claim rules.timing_is_settled_by_bag(old self, self)
+  claim rules.customers_are_won_at_finish(old self, self)
 
-  claim if @till.tabs.has(handing.seat) and not (old @till).tabs.has(handing.seat) {
-    @passengers.was_served_in_time(handing.seat)
-      == (old @passengers).has_heart_or_star(handing.seat)
-  }
-
-  claim has_won_only_at_finish(old self, self)
-  claim has_won_as_settled(old self, self)
-  claim has_counted_kept(old self, self, handing.seat)
-  claim identical(@passengers.regulars.expected, (old @passengers).regulars.expected)
-  claim every seat: Seat {
-    @passengers.at(seat) == (old @passengers).at(seat)
-      or seat == handing.seat
-        and @till.tabs.has(seat)
-        and not (old @till).tabs.has(seat)
-        and @passengers.at(seat) is some(:served(_))
-  }
-
-  claim has_same_other_tabs(old @till, @till, handing.seat)
-  claim identical(@till, old @till)
-    or @is_at(handing.seat)
-      and @till.tabs.get(handing.seat) != (old @till).tabs.get(handing.seat)
-      and is_one_handoff(old @till, @till, handing.seat)
-
-  claim if @till.tabs.has(handing.seat) {
-    @till.is_covered(handing.seat)
-      == if (old @till).tabs.has(handing.seat) {
-        (old @till).is_covered(handing.seat)
-      } else {
-        not handing.was_marked
-      }
-  }
-
-  claim if (old @till).tabs.get(handing.seat) is some(tab) and tab.is_paid {
-    identical(@till, old @till)
-      or @till.pouch.value() == (old @till).pouch.value() + tab.set_aside.value() - tab.debt()
-  }
+  // The rules about names and calls hold because a handoff leaves those alone.
+  claim has_served_at_most(old self, self, handing.seat)
 
   if @call_at(handing.seat) is some(call) and @seller.can_reach(call.position) {
     handing.work_beside(call.speed)
