@@ -1,6 +1,7 @@
 // Apart from who is won over, a first day plays as it did when a game was only one day long.
 import random
 import ./day { Day }
+import ./players { press_at_random }
 
 fn add_to(edit checksum: u64, text: Str) {
   for byte in text.bytes { checksum = checksum *% 31 +% u64(byte) }
@@ -24,14 +25,7 @@ test "with random keys, a first day has the same calls and takings, whatever the
   for day_number in 0..10 {
     var today = Day.new(day_number)
     while not today.is_over() {
-      match rng.below(60) {
-        0 => today.head(:back)
-        1 => today.head(:forward)
-        2..=9 => today.request_handoff(:usual)
-        10 => today.request_handoff(:even_if_marked)
-        else => {}
-      }
-
+      _ = press_at_random(edit today, edit rng)
       today.tick()
       add_to(edit checksum, "{today.till.takings} {today.till.pouch.counts}")
       for call in today.calls() {

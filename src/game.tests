@@ -4,6 +4,7 @@ import extra/tui { Event, Key, Mods }
 import ./app { App }
 import ./day { Call }
 import ./passengers { Passengers }
+import ./players { press_to_fill_book, way_to }
 import ./seller { Seller }
 import ./till { Till }
 import ./traffic { Traffic }
@@ -76,8 +77,7 @@ pub fn Game.go_to(edit self, is_wanted: fn(Call) -> Bool) -> Call {
 
   call = @app.day.calls().filter(is_wanted)[0]
   while @app.day.seller.chosen_seat() != call.seat {
-    from = @app.day.chosen_call()?.position else @app.day.seller.position
-    @press(if call.position > from { "\x1b[C" } else { "\x1b[D" })
+    @press(if way_to(@app.day, call) == :forward { "\x1b[C" } else { "\x1b[D" })
   }
 
   while @app.day.chosen_call()?.position != @app.day.seller.position { @wait(1) }
@@ -136,18 +136,9 @@ pub fn Game.lights_with_a_star(edit self) -> List<Int> {
 
 // Takes every bill that she can get to, and gives nobody their change.
 pub fn Game.run_up_debts(edit self, until_light: Int) {
-  edit today = @app.day
-  while today.traffic.light_number < until_light {
-    from = today.chosen_call()?.position else today.seller.position
-    if today.chosen_call() is some(call) and call.handoff != :change {
-      if today.seller.handing is none and today.seller.requests.is_empty() {
-        today.request_handoff(:even_if_marked)
-      }
-    } else if today.calls().first_where(call => call.handoff != :change) is some(next) {
-      today.head(if next.position > from { :forward } else { :back })
-    }
-
-    today.tick()
+  while @app.day.traffic.light_number < until_light {
+    press_to_fill_book(edit @app.day, stop_before: :change)
+    @app.day.tick()
   }
 }
 

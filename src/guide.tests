@@ -1,6 +1,6 @@
 // Compares what the guide says with what happens in a day.
 import ./game { Game, all_keys, on_each_page }
-import ./players { offer_bags }
+import ./players { press_to_fill_book }
 import ./routes { Route }
 
 // The guide as it's shown, with one space between its words.
@@ -71,7 +71,7 @@ test "? at dusk opens the guide, where dusk's keys do nothing, and space or ? br
 test "the guide brings a scrolled report back with its book at the top" {
   var game = Game.new(1)
   while not game.app.day.is_over() {
-    offer_bags(edit game.app.day)
+    press_to_fill_book(edit game.app.day, stop_before: :bill)
     game.app.day.tick()
   }
 

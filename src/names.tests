@@ -1,25 +1,16 @@
 // Among the callers, the people in the book and the regulars, one name means one passenger.
 import ./cash { Cash }
-import ./day { Call, Day }
+import ./day { Day }
 import ./game { Game }
 import ./passengers { Timing, next_strangers_name, passengers_with, roll_in }
-import ./players { offer_bags }
+import ./players { press_to_fill_book }
 import ./routes { Route }
 import ./till { Order }
 import ./traffic { Traffic }
 
-// Passes a bag to the day's first caller, and leaves the bill.
-fn Game.pass_first_bag(edit self) -> Call {
-  while @app.day.calls().is_empty() { @wait(1) }
-  call = @app.day.calls()[0]
-  @press(if call.position > @app.day.seller.position { "\x1b[C " } else { "\x1b[D " })
-  while @app.day.till.tabs.is_empty() { @wait(1) }
-  call
-}
-
 test "with Bright in the book, a later caller makes the same call under another name" {
   var game = Game.new(1)
-  bright = game.pass_first_bag().order
+  bright = game.serve(1, _ => true).order
   expect bright.name == "Bright" and bright.bags == 1 and bright.payment.value() == 5
 
   edit today = game.app.day
@@ -37,7 +28,7 @@ test "with Bright in the book, a later caller makes the same call under another 
 
 test "the only Musah who calls is the one in the book, whenever his bus is back" {
   var game = Game.new(2)
-  musah = game.pass_first_bag()
+  musah = game.serve(1, _ => true)
   expect musah.order.name == "Musah" and musah.order.bags == 1 and musah.order.payment.value() == 10
   expect musah.seat.route == :madina
 
@@ -69,7 +60,10 @@ fn names_in_report(day_number: Int, last_light: Int) -> List<Text> {
   var game = Game.new(day_number), before = Map<Seat, Text>()
   edit today = game.app.day
   while not today.is_over() {
-    if today.traffic.light_number <= last_light { offer_bags(edit today) }
+    if today.traffic.light_number <= last_light {
+      press_to_fill_book(edit today, stop_before: :bill)
+    }
+
     today.tick()
     names = names_by_seat(today)
     expect Set.of(names.values()).size == names.size

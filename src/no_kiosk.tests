@@ -2,20 +2,14 @@
 // who calls or what's sold.
 import random
 import ./game { Game }
+import ./players { press_at_random }
 
 test "if she never presses b, days of random keys have the same calls, pouch and book" {
   var checksum: u64 = 0, rng = random.new(1), game = Game.new(1)
   for _ in 0..10 {
     edit today = game.app.day
     while not today.is_over() {
-      match rng.below(60) {
-        0 => today.head(:back)
-        1 => today.head(:forward)
-        2..=9 => today.request_handoff(:usual)
-        10 => today.request_handoff(:even_if_marked)
-        else => {}
-      }
-
+      _ = press_at_random(edit today, edit rng)
       today.tick()
       seen = "{today.calls()} {today.till.pouch} {today.till.tabs} {today.till.takings}"
       for byte in seen.bytes { checksum = checksum *% 31 +% u64(byte) }

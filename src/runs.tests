@@ -3,7 +3,7 @@
 import random
 import ./day { Day }
 import ./game { Game }
-import ./players { Player }
+import ./players { Player, press_at_random }
 import ./routes { Seat }
 import ./units { second }
 
@@ -157,14 +157,7 @@ fn Run.serve_everyone(edit self) {
 
 fn Run.play_at_random(edit self, edit rng: random.Rng) {
   while not @game.app.day.is_over() {
-    match rng.below(60) {
-      0 => @game.app.day.head(:back)
-      1 => @game.app.day.head(:forward)
-      2..=9 => @game.app.day.request_handoff(:usual)
-      10 => @game.app.day.request_handoff(:even_if_marked)
-      else => {}
-    }
-
+    _ = press_at_random(edit @game.app.day, edit rng)
     @tick()
   }
 }

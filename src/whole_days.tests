@@ -2,7 +2,7 @@
 import random
 import ./cash { Cash, Piece }
 import ./day { Day }
-import ./players { Player }
+import ./players { Player, press_at_random }
 import ./routes { Route, Seat }
 import ./units { cell, second }
 
@@ -25,11 +25,6 @@ fn pieces_held(today: Day) -> Cash {
   var held = today.till.pouch
   for _, tab in today.till.tabs { held = held.plus(tab.set_aside) }
   held
-}
-
-fn Watched.press_o(edit self) {
-  @day.request_handoff(:even_if_marked)
-  @offered_credit = @day.seller.chosen_seat()
 }
 
 fn Watched.tick(edit self) {
@@ -96,12 +91,8 @@ fn Watched.check_handoff(edit self, before: Day, seat: Seat) {
 fn play_at_random(day_number: Int, uses_credit: Bool, edit rng: random.Rng) -> Watched {
   var watched = Watched.new(day_number)
   while not watched.day.is_over() {
-    match rng.below(60) {
-      0 => watched.day.head(:back)
-      1 => watched.day.head(:forward)
-      2..=9 => watched.day.request_handoff(:usual)
-      10 if uses_credit => watched.press_o()
-      else => {}
+    if press_at_random(edit watched.day, edit rng, uses_credit) == :even_if_marked {
+      watched.offered_credit = watched.day.seller.chosen_seat()
     }
 
     watched.tick()
