@@ -1,10 +1,5 @@
 // Visits to the kiosk, as the player sees them.
-import ./day { Call }
-import ./game { Game }
-
-const float = "(1)×4 (2)×5 [5]×2 [10]×1"
-
-fn is_bright(call: Call) -> Bool { call.order.name == "Bright" }
+import ./game { Game, down_arrow, float, is_bright }
 
 test "b turns the float into small money, a second press changes nothing, and r undoes it" {
   var game = Game.new(1)
@@ -107,7 +102,7 @@ test "b leaves a long book scrolled as it was" {
   game.run_up_debts(6)
   game.skip_to_dusk()
   top = game.screen()
-  game.press("\x1b[B".repeat(3))
+  game.press(down_arrow.repeat(3))
   expect game.screen() != top
   game.buy_coins()
 }

@@ -2,7 +2,7 @@
 import random
 import ./cash { Cash }
 import ./day { Call, Day }
-import ./game { Game }
+import ./game { Game, roadside_keys }
 import ./routes { Seat }
 import ./till { Tab }
 
@@ -102,9 +102,8 @@ test "the pouch, the takings, the book and the report show what's in the till" {
   var rng = random.new(each(0..4))
   var game = Game.new(rng.below(1000))
   game.session.resize((80, 60))  // The whole book fits.
-  keys = ["\x1b[C", "\x1b[D", " ", "   ", "o", "o  "]
   while not game.app.day.is_over() {
-    game.press(keys[rng.below(keys.size)])
+    game.press_one_of(roadside_keys, edit rng)
     check_roadside(game.lines(), game.app.day)
     for _ in 0..rng.below(40) { game.app.day.tick() }
   }

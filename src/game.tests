@@ -1,4 +1,5 @@
 // The game on a terminal that isn't there, for the tests that read the screen.
+import random { Rng }
 import extra/term_ui as ui
 import extra/tui { Event, Key, Mods }
 import ./app { App }
@@ -10,6 +11,20 @@ import ./till { Till }
 import ./traffic { Traffic }
 import ./units { second }
 import ./view
+
+pub const left_arrow = "\x1b[D"
+pub const right_arrow = "\x1b[C"
+pub const down_arrow = "\x1b[B"
+
+// What a player might type at the roadside, whether one key or a whole sale's worth.
+pub const roadside_keys = [right_arrow, left_arrow, " ", "   ", "o", "o  "]
+
+// The first morning's pouch, as `Game.pouch` gives it and as its whole line reads.
+pub const float = "(1)×4 (2)×5 [5]×2 [10]×1"
+pub const float_line = "Pouch {float} [20]×0 [50]×0"
+
+// Bright is the first caller on day 1.
+pub fn is_bright(call: Call) -> Bool { call.order.name == "Bright" }
 
 pub data Game { app: App, session: ui.Session }
 
@@ -26,6 +41,10 @@ pub fn Game.screen(edit self) -> Text {
 pub fn Game.press(edit self, keys: Str) {
   @session.send_keys(keys)
   _ = @screen()
+}
+
+pub fn Game.press_one_of(edit self, keys: [Str], edit rng: Rng) {
+  @press(keys[rng.below(keys.size)])
 }
 
 pub fn Game.wait(edit self, ticks: Int) {
@@ -77,7 +96,7 @@ pub fn Game.go_to(edit self, is_wanted: fn(Call) -> Bool) -> Call {
 
   call = @app.day.calls().filter(is_wanted)[0]
   while @app.day.seller.chosen_seat() != call.seat {
-    @press(if way_to(@app.day, call) == :forward { "\x1b[C" } else { "\x1b[D" })
+    @press(if way_to(@app.day, call) == :forward { right_arrow } else { left_arrow })
   }
 
   while @app.day.chosen_call()?.position != @app.day.seller.position { @wait(1) }
@@ -98,7 +117,7 @@ pub fn Game.serve(edit self, handoffs: Int, is_wanted: fn(Call) -> Bool) -> Call
 pub fn Game.with_bright(handoffs: Int) -> Game {
   var game = Game.new(1)
   call = game.serve(handoffs, _ => true)
-  expect call.order.name == "Bright" and call.seat.route == :lapaz
+  expect is_bright(call) and call.seat.route == :lapaz
   game
 }
 
@@ -168,6 +187,6 @@ pub fn on_each_page() -> Game {
   game.run_up_debts(6)
   if each(false, true) { game.skip_to_dusk() }
   game.press(each("", "p", "?"))
-  game.press("\x1b[B")
+  game.press(down_arrow)
   game
 }

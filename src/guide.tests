@@ -1,5 +1,5 @@
 // Compares what the guide says with what happens in a day.
-import ./game { Game, all_keys, on_each_page }
+import ./game { Game, all_keys, down_arrow, float, on_each_page }
 import ./players { press_to_fill_book }
 import ./routes { Route }
 
@@ -59,7 +59,7 @@ test "? at dusk opens the guide, where dusk's keys do nothing, and space or ? br
     game.press(key)
   }
 
-  expect game.screen() == report and game.pouch() == "(1)×4 (2)×5 [5]×2 [10]×1"
+  expect game.screen() == report and game.pouch() == float
   expect game.last_line() == "t tomorrow b buy coins n new game r retry ↑ ↓ scroll ? help q quit"
 
   game.buy_coins()
@@ -76,7 +76,7 @@ test "the guide brings a scrolled report back with its book at the top" {
   }
 
   top = game.screen()
-  game.press("\x1b[B".repeat(3))
+  game.press(down_arrow.repeat(3))
   expect game.screen() != top
   game.press("?")
   game.press(" ")

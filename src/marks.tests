@@ -1,7 +1,7 @@
 // Reads the marks off the screen through whole days, and compares them with what her money can do.
 import random
 import ./day { Call, Day }
-import ./game { Game }
+import ./game { Game, left_arrow, right_arrow, roadside_keys }
 import ./till { Handoff }
 import ./traffic { road_end, stop_line }
 import ./units { cell }
@@ -94,13 +94,12 @@ fn check_marks(screen: Str, columns: Int, today: Day) -> List<(Handoff, Bool)> {
 
 test "a call is marked on the map, in its bubble and below the street just if it can't be changed" {
   columns = each(80, 133, 260)
-  keys = ["\x1b[C", "\x1b[D", " ", "   ", "o", "o  "]
   var rng = random.new(columns), checked = Set<(Handoff, Bool)>()
   for _ in 0..3 {
     var game = Game.new(rng.below(1000))
     game.session.resize((columns, 24))
     while not game.app.day.is_over() {
-      game.press(keys[rng.below(keys.size)])
+      game.press_one_of(roadside_keys, edit rng)
       checked.extend(check_marks(game.screen(), columns, game.app.day))
       for _ in 0..rng.below(60) { game.app.day.tick() }
     }
@@ -126,7 +125,6 @@ fn check_advice(screen: Str, today: Day) -> Handoff? {
 }
 
 test "advice about missing change is always true of the caller who would get the next press" {
-  keys = ["\x1b[C", "\x1b[D", " ", "   ", "o", "o  "]
   var checked = Set<Handoff>()
   for seed in 0..3 {
     var rng = random.new(seed)
@@ -134,7 +132,7 @@ test "advice about missing change is always true of the caller who would get the
     while not game.app.day.is_over() {
       if check_advice(game.screen(), game.app.day) is some(handoff) { checked.add(handoff) }
       if rng.below(2) == 0 {
-        game.press(keys[rng.below(keys.size)])
+        game.press_one_of(roadside_keys, edit rng)
       } else {
         for _ in 0..rng.below(60) { game.app.day.tick() }
       }
@@ -160,12 +158,12 @@ fn check_pointers(screen: Str, columns: Int, today: Day) -> (Int, Int) {
 
 test "the edges of the screen count the callers beyond them who haven't crossed the line" {
   columns = each(80, 133)
-  keys = ["\x1b[C", "\x1b[D", "  "]
+  keys = [right_arrow, left_arrow, "  "]
   var rng = random.new(columns), counts = List<(Int, Int)>()
   var game = Game.new(rng.below(1000))
   game.session.resize((columns, 24))
   while not game.app.day.is_over() {
-    game.press(keys[rng.below(keys.size)])
+    game.press_one_of(keys, edit rng)
     counts.push(check_pointers(game.screen(), columns, game.app.day))
     for _ in 0..rng.below(30) { game.app.day.tick() }
   }

@@ -1,7 +1,7 @@
 // Among the callers, the people in the book and the regulars, one name means one passenger.
 import ./cash { Cash }
 import ./day { Day }
-import ./game { Game }
+import ./game { Game, is_bright }
 import ./passengers { Timing, next_strangers_name, passengers_with, roll_in }
 import ./players { press_to_fill_book }
 import ./routes { Route }
@@ -92,7 +92,7 @@ test "with a bag passed to every caller, the report lists every seat's name once
 
 test "once Bright is won over, no stranger has that name for the rest of the day" {
   var game = Game.with_bright(3)
-  expect game.lights_with(call => call.order.name == "Bright").is_empty()
+  expect game.lights_with(is_bright).is_empty()
 }
 
 const seats = Route.all.flat_map(route => route.seats())

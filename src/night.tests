@@ -1,8 +1,7 @@
 // What carries over from one day to the next, and what starts again.
-import ./game { Game }
+import ./game { Game, float_line, is_bright }
 import ./units { second }
 
-const float = "Pouch (1)×4 (2)×5 [5]×2 [10]×1 [20]×0 [50]×0"
 const after_bright = "Pouch (1)×4 (2)×4 [5]×3 [10]×1 [20]×0 [50]×0"
 
 test "t starts the next day at light 1, with the same pouch, and no takings or hearts" {
@@ -45,9 +44,9 @@ test "change that's owed at dusk is handed over in the morning, and wins the cus
 
   game.press("t")
   expect game.lines().has(after_bright)
-  expect game.go_to(call => call.order.name == "Bright").handoff == :change
+  expect game.go_to(is_bright).handoff == :change
   expect game.app.day.traffic.light_number == 1 and not game.screen().contains("★")
-  _ = game.serve(1, call => call.order.name == "Bright")
+  _ = game.serve(1, is_bright)
 
   game.skip_to_dusk()
   lines = game.lines()
@@ -125,14 +124,14 @@ test "n starts afresh" {
   game.skip_to_tomorrow()
   game.skip_to_dusk()
   game.press("ny")
-  expect game.lines().has(float) and game.lines().has("Book Nothing is owed.")
+  expect game.lines().has(float_line) and game.lines().has("Book Nothing is owed.")
   var fresh = Game.new(game.app.day_number)
   expect game.screens_of_a_try() == fresh.screens_of_a_try()
 }
 
 test "a run that begins on day 2 starts afresh, and counts its days from there" {
   var game = Game.new(2)
-  expect game.lines().has(float) and game.lines().has("Book Nothing is owed.")
+  expect game.lines().has(float_line) and game.lines().has("Book Nothing is owed.")
   expect game.lights_with_a_star().is_empty()
   first = game.lines()
   expect first[0].ends_with(" Day 2") and first.has("You began with ₵34, and now hold ₵34.")

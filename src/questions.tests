@@ -1,6 +1,6 @@
 // The keys that throw play away ask first.
 import extra/tui { Event }
-import ./game { Game, all_keys, on_each_page }
+import ./game { Game, all_keys, float, on_each_page }
 import ./units { second }
 
 const afresh = "Give up this run and start afresh? y yes any other key no"
@@ -9,7 +9,7 @@ const quit = "Quit? Nothing is saved. y yes any other key no"
 
 fn Game.is_at_a_first_morning(edit self) -> Bool {
   @lines()[0].starts_with("Light 1 of 6 RED 40s")
-    and @pouch() == "(1)×4 (2)×5 [5]×2 [10]×1"
+    and @pouch() == float
     and @lines().has("Book Nothing is owed.")
 }
 

@@ -1,11 +1,8 @@
 // The customers who are won over on one day, and come back on the next.
-import ./day { Call }
-import ./game { Game }
+import ./game { Game, float_line, is_bright }
 import ./routes { Seat }
 import ./till { Order }
 import ./units { cell, second }
-
-fn is_bright(call: Call) -> Bool { call.order.name == "Bright" }
 
 // The morning of day 2, after a sale to Bright and nobody else.
 fn expecting_bright() -> Game {
@@ -251,6 +248,6 @@ test "r brings back the morning's regulars, and n has none" {
   _ = game.serve(3, is_bright)
   game.skip_to_dusk()
   game.press("ny")
-  expect game.lines().has("Pouch (1)×4 (2)×5 [5]×2 [10]×1 [20]×0 [50]×0")
+  expect game.lines().has(float_line)
   expect game.lines().has("Book Nothing is owed.") and game.lights_with_a_star().is_empty()
 }

@@ -1,4 +1,4 @@
-import ./game { Game }
+import ./game { Game, float_line }
 
 const sentence = "Dusk. The last bus has gone, and you sit down to count."
 
@@ -11,7 +11,7 @@ test "the report gives the whole of a long day number, and all the rest" {
   expect words_of(game.screen())
     == "{sentence} Day {number} "
       + "Takings ₵0 for 0 bags You began with ₵34, and now hold ₵34. "
-      + "Pouch (1)×4 (2)×5 [5]×2 [10]×1 [20]×0 [50]×0 "
+      + "{float_line} "
       + "Tomorrow 0 customers will look for you "
       + "Unfinished None. Everyone is square. "
       + "t tomorrow b buy coins n new game r retry ↑ ↓ scroll ? help q quit"

@@ -1,6 +1,6 @@
 import random
 import ./day { Call }
-import ./game { Game }
+import ./game { Game, down_arrow, left_arrow, right_arrow }
 import ./look
 import ./traffic { road_end, stop_line }
 import ./units { cell }
@@ -8,6 +8,8 @@ import ./units { cell }
 test "the screen shows the light and the pouch" {
   var game = Game.new()
   expect game.screen().contains("Light 1 of 6   RED 40s")
+
+  // This spells out the float, since it checks the spacing too.
   expect game.screen().contains("Pouch  (1)×4    (2)×5    [5]×2    [10]×1   [20]×0   [50]×0")
 }
 
@@ -47,7 +49,7 @@ test "an arrow takes her to a caller, whose order is over their window" {
 // Sends her after the first caller in the queue, as the light turns green.
 fn Game.follow_first_caller(edit self) {
   while @app.day.traffic.light is :red(_) { @app.day.tick() }
-  @press("\x1b[C".repeat(@app.day.calls().size))
+  @press(right_arrow.repeat(@app.day.calls().size))
 }
 
 test "when a bus has crossed the junction, one arrow turns her back to the next bus" {
@@ -56,7 +58,7 @@ test "when a bus has crossed the junction, one arrow turns her back to the next 
   while game.app.day.calls()[1].position <= stop_line { game.wait(1) }
   turned_at = game.app.day.seller.position
   expect game.app.day.calls()[2].position < turned_at - 3 * cell
-  game.press("\x1b[D")
+  game.press(left_arrow)
   game.wait(1)
   expect game.app.day.seller.position < turned_at
 }
@@ -134,7 +136,7 @@ test "the offer to sell anyway ends when that caller gives up, or she chooses an
   if each(false, true) {
     game.wait(16 * second)
   } else {
-    game.press(if game.app.day.calls()[0].seat == call.seat { "\x1b[D" } else { "\x1b[C" })
+    game.press(if game.app.day.calls()[0].seat == call.seat { left_arrow } else { right_arrow })
   }
 
   expect not game.screen().contains("Sale   {call.order.name} ")
@@ -168,7 +170,7 @@ test "the screen shows the sale in her hands, though she has chosen to go elsewh
   while game.app.day.calls().size < 2 { game.wait(1) }
   game.press(" ")
   game.wait(1)
-  game.press(if game.app.day.calls()[0].order == order { "\x1b[D" } else { "\x1b[C" })
+  game.press(if game.app.day.calls()[0].order == order { left_arrow } else { right_arrow })
   expect game.app.day.chosen_call()?.order != order
   expect game.screen().contains("Sale   {order.name} wants")
 }
@@ -354,9 +356,9 @@ test "in a terminal that's too small, q quits at once, and y doesn't answer a hi
 test "a whole day of random keys can be drawn, on a small terminal or a very wide one" {
   var game = Game.new(), rng = random.new(5)
   game.session.resize(each((80, 24), (260, 60)))
-  keys = ["\x1b[C", "\x1b[D", " ", " ", "o"]
+  keys = [right_arrow, left_arrow, " ", " ", "o"]
   while not game.app.day.is_over() {
-    game.press(keys[rng.below(keys.size)])
+    game.press_one_of(keys, edit rng)
     for _ in 0..rng.below(30) { game.app.day.tick() }
   }
 
@@ -375,7 +377,7 @@ test "a book that's too long for the street can be read in full while paused, an
   if each(false, true) { game.skip_to_dusk() } else { game.press("p") }
   var seen = game.screen()
   for _ in tabs {
-    game.press("\x1b[B")
+    game.press(down_arrow)
     seen += game.screen()
   }
 
