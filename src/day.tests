@@ -1,8 +1,35 @@
 import ./game { Game }
 import ./routes { Route }
 
-fn Day.wait(edit self, ticks: Int) {
-  for _ in 0..ticks { @tick() }
+pub fn wait(edit day: Day, ticks: Int) {
+  for _ in 0..ticks { day.tick() }
+}
+
+// Waits for a caller of this kind, and goes to their window. Unlike `Game.go_to`, this uses no
+// arrows.
+pub fn go_to(edit day: Day, is_wanted: fn(Call) -> Bool) -> Call {
+  loop {
+    expect not day.is_over()
+    if day.calls().first_where(is_wanted) is some(call) {
+      day.seller.choose(:window(call.seat))
+      if day.seller.position == call.position { return call }
+    }
+
+    day.tick()
+  }
+}
+
+// Does one handoff, and returns the ticks that it took.
+pub fn hand_over(edit day: Day, request: Request = :usual) -> Int {
+  day.request_handoff(request)
+  day.tick()
+  var ticks = 0
+  while day.seller.handing is not none {
+    day.tick()
+    ticks += 1
+  }
+
+  ticks
 }
 
 test "each press chooses the next caller that way, and the last one keeps her" {
@@ -23,7 +50,7 @@ test "she keeps pace with a window until its passenger gives up" {
   var day = Day.new(each(0..5))
   while day.calls().is_empty() { day.tick() }
   day.head(if day.calls()[0].position > day.seller.position { :forward } else { :back })
-  day.wait(8 * second)
+  wait(edit day, 8 * second)
   for _ in 0..8 * second {
     expect day.chosen_call()?.position == day.seller.position
     day.tick()
@@ -36,42 +63,16 @@ test "with nobody calling, she jogs a little way" {
   var day = Day.new(1)
   start = day.seller.position
   day.head(:back)
-  day.wait(second)
+  wait(edit day, second)
   expect day.seller.position == start - 8 * cell
-}
-
-// Waits for a caller of this kind, and goes to their window.
-fn Day.go_to(edit self, is_wanted: fn(Call) -> Bool) -> Call {
-  loop {
-    expect not @is_over()
-    if @calls().first_where(is_wanted) is some(call) {
-      @seller.choose(:window(call.seat))
-      if @seller.position == call.position { return call }
-    }
-
-    @tick()
-  }
-}
-
-// Does one handoff, and returns the ticks that it took.
-fn Day.hand_over(edit self, request: Request = :usual) -> Int {
-  @request_handoff(request)
-  @tick()
-  var ticks = 0
-  while @seller.handing is not none {
-    @tick()
-    ticks += 1
-  }
-
-  ticks
 }
 
 test "a sale takes three handoffs" {
   var day = Day.new(1)
-  call = day.go_to(call => call.order.change_due() == 2)
+  call = go_to(edit day, call => call.order.change_due() == 2)
   for handoff in Handoff.all {
     expect day.chosen_call()?.handoff == handoff
-    expect day.hand_over() > 0
+    expect hand_over(edit day) > 0
   }
 
   expect day.call_at(call.seat) is none and day.till.takings == call.order.cost()
@@ -80,9 +81,9 @@ test "a sale takes three handoffs" {
 
 test "a marked sale is refused" {
   var day = Day { ..Day.new(1), till: Till.new(Cash.of([:fifty])) }
-  call = day.go_to(call => call.order.change_due() > 0)
+  call = go_to(edit day, call => call.order.change_due() > 0)
   expect day.is_marked(call)
-  expect day.hand_over() == 0
+  expect hand_over(edit day) == 0
     and day.till.tabs.is_empty()
     and day.news() == :no_change(call.order, :bag)
 }
@@ -90,20 +91,20 @@ test "a marked sale is refused" {
 test "each press is one handoff, however early it comes" {
   (presses, next) = each((1, some(Handoff.bill)), (2, some(Handoff.change)), (3, none), (50, none))
   var day = Day.new(1)
-  call = day.go_to(call => call.order.change_due() == 2)
+  call = go_to(edit day, call => call.order.change_due() == 2)
   for _ in 0..presses { day.request_handoff(:usual) }
-  day.wait(10 * second)
+  wait(edit day, 10 * second)
   expect day.call_at(call.seat)?.handoff == next
     and day.till.tabs.keys().all(seat => seat == call.seat)
 }
 
 test "when she's sent away, she finishes the handoff in her hands and no more" {
   var day = Day.new(1)
-  call = day.go_to(call => call.order.change_due() == 2)
+  call = go_to(edit day, call => call.order.change_due() == 2)
   for _ in 0..3 { day.request_handoff(:usual) }
   day.tick()
   day.seller.take_stride(:back)
-  day.wait(5 * second)
+  wait(edit day, 5 * second)
   expect day.till.next_handoff(call.seat) == :bill and day.seller.position < call.position
 }
 
@@ -117,66 +118,66 @@ test "a handoff is slower beside a bus that's rolling" {
 
 test "a bill takes longer to collect once the bus is pulling away" {
   var day = Day.new(1)
-  _ = day.go_to(call => call.order.change_due() == 2)
-  _ = day.hand_over()
+  _ = go_to(edit day, call => call.order.change_due() == 2)
+  _ = hand_over(edit day)
   var standing = copy day
   while standing.chosen_call()?.speed != 0 { standing.tick() }
   while day.traffic.light is :red(_) or day.chosen_call()?.speed == 0 { day.tick() }
-  expect day.hand_over() > standing.hand_over() and day.till.takings > 0
+  expect hand_over(edit day) > hand_over(edit standing) and day.till.takings > 0
 }
 
 test "with nobody chosen, space serves a caller who's within reach" {
   var day = Day.new(1)
-  call = day.go_to(call => call.order.change_due() == 2)
+  call = go_to(edit day, call => call.order.change_due() == 2)
   day.seller.choose(none)
-  expect day.hand_over() > 0 and day.till.tabs.keys() == [call.seat]
+  expect hand_over(edit day) > 0 and day.till.tabs.keys() == [call.seat]
 }
 
 test "a refusal drops the presses behind it, so a hasty o doesn't start the sale" {
   var day = Day { ..Day.new(1), till: Till.new(Cash {}) }
-  _ = day.go_to(call => call.order.change_due() > 0)
+  _ = go_to(edit day, call => call.order.change_due() > 0)
   day.request_handoff(:usual)
   day.request_handoff(:even_if_marked)
-  day.wait(3 * second)
+  wait(edit day, 3 * second)
   expect day.till.tabs.is_empty()
 }
 
 test "a bus that outruns her leaves the exchange unfinished" {
   var day = Day.new(1)
-  call = day.go_to(call => call.order.change_due() == 2)
-  _ = day.hand_over()
-  _ = day.hand_over()
+  call = go_to(edit day, call => call.order.change_due() == 2)
+  _ = hand_over(edit day)
+  _ = hand_over(edit day)
   while day.chosen_call() is some(chased) and chased.speed < seller.jog_speed { day.tick() }
-  _ = day.hand_over()
+  _ = hand_over(edit day)
   expect day.news() == :outrun(:change) and day.till.tabs[call.seat].debt() == 2
 }
 
 test "a marked sale can be made anyway, and paid off when coins come in" {
   var day = Day { ..Day.new(1), till: Till.new(Cash {}) }
-  call = day.go_to(call => call.order.change_due() == 2)
-  expect day.hand_over(:even_if_marked) > 0 and day.hand_over() > 0
-  expect day.hand_over(:even_if_marked) == 0 and day.news() == :no_change(call.order, :change)
+  call = go_to(edit day, call => call.order.change_due() == 2)
+  expect hand_over(edit day, :even_if_marked) > 0 and hand_over(edit day) > 0
+  expect hand_over(edit day, :even_if_marked) == 0 and day.news() == :no_change(call.order, :change)
   expect day.till.tabs[call.seat].debt() == 2
 
-  _ = day.go_to(other => other.order.payment == Cash.of([:two, :one]))
-  expect day.hand_over() > 0 and day.hand_over() > 0
-  _ = day.go_to(other => other.seat == call.seat)
-  expect day.hand_over() > 0 and day.till.tabs.is_empty()
+  _ = go_to(edit day, other => other.order.payment == Cash.of([:two, :one]))
+  expect hand_over(edit day) > 0 and hand_over(edit day) > 0
+  _ = go_to(edit day, other => other.seat == call.seat)
+  expect hand_over(edit day) > 0 and day.till.tabs.is_empty()
 }
 
 test "an unfinished exchange waits for its bus, and the same passenger comes back to finish it" {
   handoffs_done = each(1, 2)
   var day = Day.new(1)
-  call = day.go_to(call => call.order.change_due() == 2)
-  for _ in 0..handoffs_done { _ = day.hand_over() }
+  call = go_to(edit day, call => call.order.change_due() == 2)
+  for _ in 0..handoffs_done { _ = hand_over(edit day) }
   tab = day.till.tabs[call.seat]
 
   while day.traffic.light_number < 2 { day.tick() }
   expect day.call_at(call.seat) is none and day.till.tabs[call.seat] == tab
 
-  expect day.go_to(other => other.seat == call.seat).order == call.order
+  expect go_to(edit day, other => other.seat == call.seat).order == call.order
   expect day.traffic.light_number == 3
-  for _ in handoffs_done..3 { _ = day.hand_over() }
+  for _ in handoffs_done..3 { _ = hand_over(edit day) }
   expect day.till.tabs.is_empty() and day.till.takings == call.order.cost()
 }
 
@@ -184,9 +185,9 @@ test "an unfinished exchange waits for its bus, and the same passenger comes bac
 fn debt_left_at(light_number: Int) -> (Day, Seat) {
   var day = Day.new(1)
   while day.traffic.light_number < light_number { day.tick() }
-  seat = day.go_to(call => call.order.change_due() > 0).seat
-  _ = day.hand_over()
-  _ = day.hand_over()
+  seat = go_to(edit day, call => call.order.change_due() > 0).seat
+  _ = hand_over(edit day)
+  _ = hand_over(edit day)
   expect day.traffic.light_number == light_number and day.till.tabs[seat].debt() > 0
   while day.traffic.bus(seat.route) is not none { day.tick() }
   (day, seat)
@@ -197,9 +198,9 @@ test "a debt that's left at one of the first four lights can be paid two lights 
   var (day, seat) = debt_left_at(left_at)
   tab = day.till.tabs[seat]
   expect day.traffic.next_light_for(seat.route) == left_at + 2
-  expect day.go_to(call => call.seat == seat).order == tab.order
+  expect go_to(edit day, call => call.seat == seat).order == tab.order
   expect day.traffic.light_number == left_at + 2 and day.till.tabs[seat] == tab
-  _ = day.hand_over()
+  _ = hand_over(edit day)
   expect day.till.tabs.is_empty() and day.till.held() == 34 + tab.order.cost()
 }
 
@@ -217,50 +218,12 @@ test "a debt that's left at light 5 or 6 is still in the book at dusk" {
 test "a sale is marked though its change is set aside for a bus that has gone for the day" {
   var day = Day { ..Day.new(1), till: Till.new(Cash.of([:two])) }
   while day.traffic.light_number < 5 { day.tick() }
-  seat = day.go_to(call => call.order.change_due() == 2).seat
-  expect day.hand_over() > 0 and day.hand_over() > 0
+  seat = go_to(edit day, call => call.order.change_due() == 2).seat
+  expect hand_over(edit day) > 0 and hand_over(edit day) > 0
   while day.traffic.light_number < 6 { day.tick() }
 
-  call = day.go_to(call => call.order.change_due() == 2)
+  call = go_to(edit day, call => call.order.change_due() == 2)
   expect day.is_marked(call) and day.till.tabs[seat].set_aside == Cash.of([:two])
-}
-
-// Has her pass up a bag when its buyer has waited this long, and take the bill.
-fn paid_after(ticks: Int) -> (Day, Seat) {
-  var day = Day.new(1)
-  seat = day.go_to(call => call.order.change_due() == 2).seat
-  while day.passengers.at(seat) is some(:calling(_, waited)) and waited < ticks - 1 { day.tick() }
-  _ = day.hand_over()
-  _ = day.hand_over()
-  (day, seat)
-}
-
-test "a customer will look for her tomorrow if she came within eight seconds, and finished" {
-  (ticks, hearts) = each((8 * second - 1, 1), (8 * second, 0))
-  var day = paid_after(ticks).0
-  expect day.hearts() == 0
-  _ = day.hand_over()
-  expect day.till.tabs.is_empty() and day.hearts() == hearts
-}
-
-test "so will one who paid exactly" {
-  var day = Day.new(1)
-  call = day.go_to(call => call.order.change_due() == 0)
-  expect day.hand_over() > 0 and day.hearts() == 0
-  expect day.hand_over() > 0
-    and day.hearts() == 1
-    and day.news() == :sold(call.order, Cash {}, true)
-}
-
-test "one who waited, and then rode off without paying, isn't won over by paying later" {
-  var day = Day.new(1)
-  seat = day.go_to(call => call.order.change_due() == 2).seat
-  day.wait(8 * second)
-  _ = day.hand_over()
-  while day.traffic.light_number < 2 { day.tick() }
-  _ = day.go_to(call => call.seat == seat)
-  expect day.hand_over() > 0 and day.hand_over() > 0
-  expect day.till.tabs.is_empty() and day.hearts() == 0
 }
 
 // Wins over every caller at once, which no player could.

@@ -121,6 +121,9 @@ pub fn Game.with_bright(handoffs: Int) -> Game {
   game
 }
 
+// The Pouch line once that five has been taken.
+pub const after_bright = "Pouch (1)×4 (2)×4 [5]×3 [10]×1 [20]×0 [50]×0"
+
 pub fn Game.skip_to_light(edit self, light_number: Int) {
   while @app.day.traffic.light_number < light_number { @app.day.tick() }
 }

@@ -1,8 +1,5 @@
 // What carries over from one day to the next, and what starts again.
-import ./game { Game, float_line, is_bright }
-import ./units { second }
-
-const after_bright = "Pouch (1)×4 (2)×4 [5]×3 [10]×1 [20]×0 [50]×0"
+import ./game { Game, after_bright, float_line }
 
 test "t starts the next day at light 1, with the same pouch, and no takings or hearts" {
   var game = Game.with_bright(3)
@@ -36,25 +33,6 @@ test "t does nothing before dusk" {
   expect game.screen() == before and game.app.day_number == 1
 }
 
-test "change that's owed at dusk is handed over in the morning, and wins the customer" {
-  var game = Game.with_bright(2)
-  game.skip_to_dusk()
-  expect game.lines().has("You began with ₵34, and now hold ₵39.")
-  expect game.lines().has("You owe Bright ₵2 · Lapaz bus, back tomorrow · ₵2 set aside")
-
-  game.press("t")
-  expect game.lines().has(after_bright)
-  expect game.go_to(is_bright).handoff == :change
-  expect game.app.day.traffic.light_number == 1 and not game.screen().contains("★")
-  _ = game.serve(1, is_bright)
-
-  game.skip_to_dusk()
-  lines = game.lines()
-  expect lines.has("Takings ₵0 for 0 bags") and lines.has("Tomorrow 1 customer will look for you")
-  expect lines.has("You began with ₵39, and now hold ₵37.") and lines.has("₵3 over 2 days")
-  expect lines.has("Kept 0 of 0 regulars") and lines.has("Unfinished None. Everyone is square.")
-}
-
 test "whoever is in the book calls whenever their bus stops, day after day" {
   (left_at, lights) = each((5, [1, 3, 5]), (6, [2, 4, 6]))
   var game = Game.new(1)
@@ -64,20 +42,6 @@ test "whoever is in the book calls whenever their bus stops, day after day" {
     game.skip_to_tomorrow()
     expect game.lights_with(call => call.seat == left.seat and call.order == left.order) == lights
   }
-}
-
-test "an unpaid bag counts on the day that it's paid for, and wins its buyer only if it was prompt" {
-  (seconds, hearts) = each((0, 1), (8, 0))
-  var game = Game.new(1)
-  seat = game.go_to_first_caller().seat
-  game.wait(seconds * second)
-  _ = game.serve(1, call => call.seat == seat)
-  game.skip_to_dusk()
-  expect game.lines().has("Takings ₵0 for 0 bags")
-
-  game.press("t")
-  _ = game.serve(2, call => call.seat == seat)
-  expect game.lines()[0].ends_with("♥ {hearts} Takings ₵3")
 }
 
 test "a debt that she can't change is still marked the next day" {

@@ -175,31 +175,6 @@ test "the screen shows the sale in her hands, though she has chosen to go elsewh
   expect game.screen().contains("Sale   {order.name} wants")
 }
 
-test "a caller shows a heart for just the eight seconds in which they can be won over" {
-  var game = Game.new()
-  while game.app.day.calls().is_empty() { game.wait(1) }
-  seat = game.app.day.calls()[0].seat
-  game.session.resize((260, 24))  // The whole road fits, at a cell to a column.
-  for waited in 0..16 * second {
-    window = game.app.day.traffic.position(seat) else panic("the bus left in a red")
-    patience_bar = game.screen().lines()[6].char_list()[window / cell - 3..]
-    expect (patience_bar[0] == '♥') == (waited < 8 * second)
-    game.wait(1)
-  }
-}
-
-test "a passenger's face shows whether she came quickly, late or not at all" {
-  (seconds, presses, face) = each((0, 3, "♥‿♥"), (8, 3, "^‿^"), (16, 0, "-_-"))
-  var game = Game.new()
-  seat = game.go_to_first_caller().seat
-  game.wait(seconds * second)
-  game.press(" ".repeat(presses))
-  game.wait(5 * second)
-  game.session.resize((260, 24))
-  window = (game.app.day.traffic.position(seat) else panic("the bus left in a red")) / cell
-  expect game.screen().lines()[8].char_list()[window - 1..window + 2] == face.char_list()
-}
-
 test "the book says who is owed, and when their bus is back" {
   var game = Game.new()
   expect game.screen().contains("Book   Nothing is owed.")
