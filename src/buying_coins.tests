@@ -1,5 +1,9 @@
 // Visits to the kiosk, as the player sees them.
+import ./cash { Cash }
+import ./day { leave_owing, start_till_with }
 import ./game { Game, down_arrow, float, is_bright }
+import ./routes { Route }
+import ./till { Order }
 
 test "b turns the float into small money, a second press changes nothing, and r undoes it" {
   var game = Game.new(1)
@@ -105,4 +109,44 @@ test "b leaves a long book scrolled as it was" {
   game.press(down_arrow.repeat(3))
   expect game.screen() != top
   game.buy_coins()
+}
+
+test "the kiosk counts its own way, even if she came with more coins" {
+  var game = Game.new()
+  game.skip_to_dusk()
+  start_till_with(edit game.app.day, Cash { counts: [24, 26, 7, 1, 0, 0] })
+  game.buy_coins()
+  expect game.pouch() == "(1)×8 (2)×9 [5]×3 [10]×8" and game.app.day.till.held() == 121
+}
+
+// A dusk with no coins, and a debt from a marked sale at each of the 28 windows.
+fn owing_everyone() -> Game {
+  var game = Game.new()
+  game.skip_to_dusk()
+  start_till_with(edit game.app.day, Cash { counts: [0, 0, 9, 0, 0, 0] })
+  bills = Cash { counts: [0, 0, 4, 10, 12, 2] }.pieces()
+  for at, seat in Route.all.flat_map(route => route.seats()) {
+    bags = if bills[at] == :ten { 2 } else { 1 }
+    order = Order { name: "Ama{at}", bags, payment: Cash.of([bills[at]]) }
+    leave_owing(edit game.app.day, seat, order)
+  }
+
+  game
+}
+
+test "with a debt at every window and no coins, the kiosk lets her pay and sell again" {
+  var game = owing_everyone()
+  expect game.pouch() == "[5]×13 [10]×10 [20]×12 [50]×2" and game.app.day.till.held() == 505
+  book = copy game.app.day.till.tabs
+  expect book.size == 28 and book.all((_, tab) => tab.debt() > 0 and tab.set_aside == Cash {})
+  game.buy_coins()
+  expect game.pouch() == "(1)×9 (2)×8 [5]×2 [10]×47" and game.app.day.till.tabs == book
+
+  game.press("t")
+  owed = game.go_to(call => call.order.change_due() == 4)
+  expect not game.screen().contains("✗") and game.lines().any(line => line.ends_with(" (2)(2)"))
+  _ = game.serve(1, call => call.seat == owed.seat)
+  expect game.pouch() == "(1)×9 (2)×6 [5]×2 [10]×47"
+  expect game.app.day.traffic.light_number == 1
+  expect game.lights_with(call => call.seat == owed.seat and call.handoff == :bag).first() == 3
 }

@@ -1,5 +1,4 @@
-import ./game { Game }
-import ./routes { Route }
+// A day's handoffs and debts, with no screen.
 
 pub fn wait(edit day: Day, ticks: Int) {
   for _ in 0..ticks { day.tick() }
@@ -226,82 +225,26 @@ test "a sale is marked though its change is set aside for a bus that has gone fo
   expect day.is_marked(call) and day.till.tabs[seat].set_aside == Cash.of([:two])
 }
 
+// The rest set up extreme days for report.tests and buying_coins.tests. They're here because only
+// this file can write to a Day's fields.
+
 // Wins over every caller at once, which no player could.
-fn Day.win_everyone(edit self) {
-  while not @is_over() {
-    @tick()
-    for call in @calls() {
-      visit = Visit { seat: call.seat, light_number: @traffic.light_number }
-      @passengers.serve(call.seat)
-      @passengers.see_off(visit, call.order)
+pub fn win_everyone(edit day: Day) {
+  while not day.is_over() {
+    day.tick()
+    for call in day.calls() {
+      visit = Visit { seat: call.seat, light_number: day.traffic.light_number }
+      day.passengers.serve(call.seat)
+      day.passengers.see_off(visit, call.order)
     }
   }
 }
 
-test "the report fits with a heart for every window at every light, and every seat in the book" {
-  var game = Game.new(Int.min_value())
-  for _ in 0..5 {
-    game.app.day.win_everyone()
-    game.press("t")
-  }
+pub fn start_till_with(edit day: Day, pouch: Cash) { day.till = Till.new(pouch) }
 
-  game.app.day.win_everyone()
-  for seat in Route.all.flat_map(route => route.seats()) {
-    game.app.day.till.pass_bag(seat, Order { name: "Fuseini", bags: 1, payment: Cash.of([:fifty]) })
-    game.app.day.till.take_bill(seat)
-  }
-
-  screen = game.screen()
-  expect screen.count("♥") == 84 and screen.contains("Kept 84 of 84 regulars")
-  expect screen.contains("₵84 over 6 days") and screen.count(" bus, back tomorrow") == 6
-  expect screen.contains("t tomorrow") and not screen.contains("…")
-}
-
-test "the report shows every count in the pouch in full, even at five digits" {
-  var game = Game.new()
-  game.skip_to_dusk()
-  game.app.day.till = Till.new(Cash { counts: [99_999; 6] })
-  expect game.lines().has("Pouch (1)×99999 (2)×99999 [5]×99999 [10]×99999 [20]×99999 [50]×99999")
-}
-
-test "the kiosk counts its own way, even if she came with more coins" {
-  var game = Game.new()
-  game.skip_to_dusk()
-  game.app.day.till = Till.new(Cash { counts: [24, 26, 7, 1, 0, 0] })
-  game.buy_coins()
-  expect game.pouch() == "(1)×8 (2)×9 [5]×3 [10]×8" and game.app.day.till.held() == 121
-}
-
-// A dusk with no coins, and a debt from a marked sale at each of the 28 windows.
-fn owing_everyone() -> Game {
-  var game = Game.new()
-  game.skip_to_dusk()
-  edit day = game.app.day
-  day.till = Till.new(Cash { counts: [0, 0, 9, 0, 0, 0] })
-  bills = Cash { counts: [0, 0, 4, 10, 12, 2] }.pieces()
-  for at, seat in Route.all.flat_map(route => route.seats()) {
-    bags = if bills[at] == :ten { 2 } else { 1 }
-    day.till.pass_bag(seat, Order { name: "Ama{at}", bags, payment: Cash.of([bills[at]]) })
-    day.till.take_bill(seat)
-    day.passengers.serve(seat)
-  }
-
-  game
-}
-
-test "with a debt at every window and no coins, the kiosk lets her pay and sell again" {
-  var game = owing_everyone()
-  expect game.pouch() == "[5]×13 [10]×10 [20]×12 [50]×2" and game.app.day.till.held() == 505
-  book = copy game.app.day.till.tabs
-  expect book.size == 28 and book.all((_, tab) => tab.debt() > 0 and tab.set_aside == Cash {})
-  game.buy_coins()
-  expect game.pouch() == "(1)×9 (2)×8 [5]×2 [10]×47" and game.app.day.till.tabs == book
-
-  game.press("t")
-  owed = game.go_to(call => call.order.change_due() == 4)
-  expect not game.screen().contains("✗") and game.lines().any(line => line.ends_with(" (2)(2)"))
-  _ = game.serve(1, call => call.seat == owed.seat)
-  expect game.pouch() == "(1)×9 (2)×6 [5]×2 [10]×47"
-  expect game.app.day.traffic.light_number == 1
-  expect game.lights_with(call => call.seat == owed.seat and call.handoff == :bag).first() == 3
+// Passes up a bag and takes the bill, wherever she and the bus are.
+pub fn leave_owing(edit day: Day, seat: Seat, order: Order) {
+  day.till.pass_bag(seat, order)
+  day.till.take_bill(seat)
+  day.passengers.serve(seat)
 }

@@ -1,5 +1,6 @@
 // What carries over from one day to the next, and what starts again.
 import ./game { Game, after_bright, float_line }
+import ./units { second }
 
 test "t starts the next day at light 1, with the same pouch, and no takings or hearts" {
   var game = Game.with_bright(3)
@@ -59,6 +60,23 @@ test "a debt that she can't change is still marked the next day" {
   lines = game.lines()
   expect lines.has("You began with ₵84, and now hold ₵84.") and lines.has("₵9 over 2 days")
   expect lines.has("You owe Ato ₵41 · Circle bus, back tomorrow")
+}
+
+// The screen a few seconds into a day, once there are buses and callers on it.
+fn Game.early_screen(edit self) -> Text {
+  @wait(10 * second)
+  @screen()
+}
+
+test "r plays the very same day, and n plays another" {
+  var game = Game.new(123_456)  // No random day has this number.
+  first = game.early_screen()
+  game.skip_to_dusk()
+  key = each("r", "n")
+  game.press("{key}y")
+  expect game.screen().contains("Light 1 of 6   RED 40s")
+  expect (game.app.day_number == 123_456) == (key == "r")
+  expect (game.early_screen() == first) == (key == "r")
 }
 
 // Makes two sales and begins a third, and returns the screen after each, and then the report.

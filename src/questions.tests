@@ -1,4 +1,4 @@
-// The keys that throw play away ask first.
+// The keys that throw play away ask first. How the process then ends is in main.tests.
 import extra/tui { Event }
 import ./game { Game, all_keys, float, on_each_page }
 import ./units { second }
@@ -76,6 +76,29 @@ test "q asks on every page, and after a no she's still on that page" {
   expect not game.session.has_quit() and game.lines() == page[..page.size - 1] + [Text(quit)]
   game.press(each("q", " ", "p", "?"))
   expect not game.session.has_quit() and game.lines() == page
+}
+
+test "q and then y quits from every page" {
+  var game = Game.new()
+  game.press(each("", "p", "?"))
+  if each(false, true) { game.skip_to_dusk() }
+  game.press("qy")
+  expect game.session.has_quit()
+}
+
+test "in a terminal that's too small, q quits at once, and y doesn't answer a hidden question" {
+  var game = Game.new()
+  game.skip_to_dusk()
+  game.press(each("", "n", "r", "q"))
+  before = game.screen()
+  game.session.resize((79, 24))
+  game.press("y")
+  game.session.resize((80, 24))
+  expect game.screen() == before and not game.session.has_quit()
+
+  game.session.resize((79, 24))
+  game.press("q")
+  expect game.session.has_quit()
 }
 
 const yes = Event.key(:char('y'), :plain)

@@ -202,60 +202,6 @@ test "change stays set aside for a passenger whose bus has gone for the day" {
   }
 }
 
-test "the day ends with the takings, tomorrow's customers and what's unfinished" {
-  var game = Game.new()
-  for handoffs in [3, 2, 1] {
-    _ = game.go_to_first_caller()
-    for _ in 0..handoffs {
-      game.press(" ")
-      game.wait(2 * second)
-    }
-
-    while game.app.day.traffic.light is :red(_) { game.app.day.tick() }
-    while game.app.day.traffic.light is :green { game.app.day.tick() }
-  }
-
-  game.skip_to_dusk()
-  lines = game.screen().lines().map(line => Text(line.trim())).filter(line => not line.is_empty())
-  expect lines[1..] == [
-    "Takings     ₵9 for 3 bags",
-    "You began with ₵34, and now hold ₵47.",
-    "Pouch       (1)×4    (2)×1    [5]×3    [10]×2   [20]×0   [50]×0",
-    "Tomorrow    1 customer will look for you",
-    "♥",
-    "Unfinished  2 exchanges: you owe ₵4, and are owed ₵3",
-    "You owe Kojo ₵4 · Kaneshie bus, back tomorrow · ₵4 set aside",
-    "Korkor owes you ₵3 · Achimota bus, back tomorrow · ₵2 set aside",
-    "t tomorrow   b buy coins   n new game   r retry   ↑ ↓ scroll   ? help   q quit",
-  ]
-}
-
-test "a day can be played again, and a stray space doesn't close the report" {
-  var game = Game.new()
-  game.skip_to_dusk()
-  game.press(" ")
-  expect game.screen().contains("₵0 for 0 bags") and game.screen().contains("Everyone is square")
-  game.press("ry")
-  expect game.screen().contains("Light 1 of 6   RED 40s") and game.app.day_number == 1
-}
-
-// The screen a few seconds into a day, once there are buses and callers on it.
-fn Game.early_screen(edit self) -> Text {
-  @wait(10 * second)
-  @screen()
-}
-
-test "r plays the very same day, and n plays another" {
-  var game = Game.new(123_456)  // No random day has this number.
-  first = game.early_screen()
-  game.skip_to_dusk()
-  key = each("r", "n")
-  game.press("{key}y")
-  expect game.screen().contains("Light 1 of 6   RED 40s")
-  expect (game.app.day_number == 123_456) == (key == "r")
-  expect (game.early_screen() == first) == (key == "r")
-}
-
 test "no time passes while the game is paused, or the guide is up" {
   (key, title) = each(("p", "Paused"), ("?", "CHIPS BEFORE THE GREEN"))
   var game = Game.new()
@@ -303,29 +249,6 @@ test "the game waits for a terminal that's too small" {
   game.wait(3 * second)
   game.session.resize((80, 24))
   expect game.screen().contains("RED 40s")
-}
-
-test "q and then y quits from every page" {
-  var game = Game.new()
-  game.press(each("", "p", "?"))
-  if each(false, true) { game.skip_to_dusk() }
-  game.press("qy")
-  expect game.session.has_quit()
-}
-
-test "in a terminal that's too small, q quits at once, and y doesn't answer a hidden question" {
-  var game = Game.new()
-  game.skip_to_dusk()
-  game.press(each("", "n", "r", "q"))
-  before = game.screen()
-  game.session.resize((79, 24))
-  game.press("y")
-  game.session.resize((80, 24))
-  expect game.screen() == before and not game.session.has_quit()
-
-  game.session.resize((79, 24))
-  game.press("q")
-  expect game.session.has_quit()
 }
 
 test "a whole day of random keys can be drawn, on a small terminal or a very wide one" {
