@@ -214,7 +214,8 @@ pub spec fn Day.is_at(self, seat: Seat) -> Bool {
     and -3 * cell <= bus.position(seat) - @seller.position <= 3 * cell
 }
 
-// The claims are grouped by the rules in NOTES.md.
+// The claims are grouped by the rules in NOTES.md. The other rules that are proved aren't about a
+// tick: 1 is claimed by `make_change`, 9 by `next_morning` and 11 by `buy_coins`.
 pub fn Day.tick(edit self) {
   // Rule 2: a sale that isn't marked has its change, and a marked one is the player's choice.
   claim rules.change_is_set_aside_unless_marked(old self, self, (old @seller).handing)

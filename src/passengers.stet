@@ -146,12 +146,10 @@ pub fn Passengers.tick(edit self, traffic: Traffic, till: Till, attending: Seat?
     }
 
     invariant every other: Seat {
+      due = before.regulars.expected.get(Visit { seat: other, light_number: traffic.light_number })
       if before.at(other) is not none or not seats[..done].has(other) {
         @at(other) == before.at(other)
-      } else if before.regulars.expected.get(Visit {
-        seat: other,
-        light_number: traffic.light_number,
-      }) is some(regular) {
+      } else if due is some(regular) {
         @is_calling(other, regular)
       } else {
         @at(other) is none or @at(other) is some(:calling(_, _))
