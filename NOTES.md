@@ -34,7 +34,7 @@ None.
 
 ### Money
 - A bag costs ₵3, and a passenger wants one to three. The tray never runs out.
-- The coins are ₵1 and ₵2, and the bills ₵5, ₵10, ₵20 and ₵50. The float is ₵34, with ₵14 in coins.
+- The coins are ₵1 and ₵2, and the bills ₵5, ₵10, ₵20 and ₵50. The float has ₵14 in coins.
 - The pouch on the screen leaves out change that's set aside. None is set aside for a marked sale.
 - An old debt has no first call on new coins. The player chooses whether to keep them for it or spend
   them on a sale.
@@ -55,13 +55,11 @@ None.
 
 ### Buses and passengers
 - There are eight buses, four at each light. A green lasts until the road is clear.
-- A window calls at most once at each light. A stranger's heart shows for eight seconds, and they give
-  up after sixteen.
+- A window calls at most once at each light, and a stranger gives up after sixteen seconds.
 - The 48 usual names come round in turn, skipping those that rule 7 says are in use, so a lost regular's
   name is free again. A spare name is given only when all 48 are in use. That changes nothing else about
   a call, and none is held back for want of a name.
-- A regular comes at the light at which their exchange was finished, and no stranger calls from that
-  window at that light.
+- No stranger calls from a window at a light where a regular is due there.
 - A regular holds up money as any caller might for that many bags, and is lost if she never passes them
   a bag.
 - A regular's ★ stands in for the heart and its timer, so like them it goes once the bag is up. One
@@ -70,7 +68,7 @@ None.
 ### From day to day
 - Tomorrow's number is one higher, and 0 follows the largest.
 - `r` leaves nothing of the try that she gave up. So it undoes tonight's visit to the kiosk, and not
-  last night's. `--day` starts afresh.
+  last night's.
 - The same first number and the same play give the same run of days. Different play can change the
   later callers and traffic.
 
