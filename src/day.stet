@@ -255,6 +255,16 @@ pub fn Day.tick(edit self) {
   @traffic.tick(edit @rng)
   @passengers.tick(@traffic, @till, @seller.handing?.seat, edit @rng)
   @seller.jog(@traffic)
+
+  // She began her handoff before this tick, so it isn't with a regular who was still expected then.
+  prove if @seller.handing is some(handing) {
+    every visit, regular in (old @passengers).regulars.expected {
+      name_in(old @passengers, @till, :expected(visit))
+          != name_in(old @passengers, @till, :seated(handing.seat))
+        and not @passengers.is_calling(handing.seat, regular)
+    }
+  }
+
   if @seller.handing.take() is some(handing) { @continue_handoff(handing) }
   prove if @seller.is_selling_on_credit() {
     (old @seller).is_selling_on_credit() and @seller.handing?.seat == (old @seller).handing?.seat

@@ -14,7 +14,7 @@ pub spec fn change_is_set_aside_unless_marked(before: Day, after: Day, in_hand: 
       in_hand is some(handing)
         and handing.seat == seat
         and handing.handoff == :bag
-        and after.till.is_covered(seat) == not handing.was_marked
+        and after.till.is_covered(handing.seat) == not handing.was_marked
     }
   }
 }
